@@ -1,0 +1,75 @@
+// One snapshot of the catalog, which never changes once it's been read.
+import codec
+import json
+import sha256
+import ./catalog_file { BandStarts, CatalogFile, ProductEntry }
+import ./products { Choice, Facet, Product, Variant }
+
+pub type Catalog {
+  pub readonly version: Text,
+  pub readonly names: Names,
+  pub readonly products: List<Product>,
+}
+
+// The names of each facet's choices, numbered in the order that they were first seen.
+pub type Names { numbers: [Map<Text, u32>; 4] = [Map(), Map(), Map(), Map()] }
+
+// The version depends only on the file's contents, so it's the same after a restart.
+pub fn version_of(source: [u8]) -> Text { codec.hex(sha256.sha256(source)[..8]) }
+
+pub fn parse(source: [u8]) -> Catalog fails json.Error {
+  file = json.decode_strict<CatalogFile>(source)
+  check_ids(file.products)
+
+  var names = Names {}, products = List<Product>()
+  for band in catalog_file.band_names(file.price_bands) { _ = names.add(:price, band) }
+  for entry in file.products {
+    products.push(to_product(entry, file.price_bands, edit names))
+  }
+
+  Catalog { version: version_of(source), names, products }
+}
+
+// A product that was listed twice would be counted twice.
+fn check_ids(entries: [ProductEntry]) {
+  var seen = Set<Text>()
+  for at, entry in entries {
+    if not seen.add(entry.id) {
+      fault = json.Error { path: "products[{at}].id", reason: "is the id of an earlier product" }
+      fail fault.with_logged_path("products[{at}].id")
+    }
+  }
+}
+
+fn to_product(entry: ProductEntry, bands: BandStarts, edit names: Names) -> Product {
+  category = names.add(:category, entry.category)
+  var variants = List<Variant>()
+  for variant in entry.variants {
+    band = Choice { facet: :price, number: u32(catalog_file.band_of(bands, variant.price)) }
+    var choices: List<Choice> = [category, band]
+    if variant.color is some(color) { choices.push(names.add(:color, color)) }
+    if variant.size is some(size) { choices.push(names.add(:size, size)) }
+    variants.push(Variant { sku: variant.sku, price: variant.price, choices })
+  }
+
+  Product { id: entry.id, name: entry.name, variants }
+}
+
+// Returns the choice that has this name, which is added if it's new.
+fn Names.add(edit self, facet: Facet, name: Str) -> Choice {
+  edit numbers = @numbers[Int(facet)]
+  next = u32(numbers.size)
+  Choice { facet, number: numbers.get_or_insert(name, next) }
+}
+
+pub fn Names.find(self, facet: Facet, name: Str) -> Choice? {
+  Choice { facet, number: try @numbers[Int(facet)].get(name) }
+}
+
+pub fn Names.name_of(self, choice: Choice) -> Str {
+  @numbers[Int(choice.facet)].key_at(choice.number)
+}
+
+pub fn Names.choices_of(self, facet: Facet) -> List<Choice> {
+  List.filled_by(@numbers[Int(facet)].size, number => Choice { facet, number: u32(number) })
+}

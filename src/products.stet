@@ -1,0 +1,16 @@
+// Products as the search sees them. A facet's values are numbered here, and catalog.stet has their
+// names.
+import json { Json }
+
+pub type Facet = category | color | size | price
+pub Facet is Json
+
+// One value of one facet, such as the color red. A choice that's been selected is called a filter.
+pub data Choice { facet: Facet, number: u32 }
+
+pub type Cents = Int where it >= 0
+
+// `choices` has all that describes the variant, including its product's category.
+pub data Variant { sku: Text, price: Cents, choices: List<Choice> }
+
+pub data Product { id: Text, name: Text, variants: List<Variant> }
