@@ -3,12 +3,13 @@ import codec
 import json
 import sha256
 import ./catalog_file { BandStarts, CatalogFile, ProductEntry }
+import ./index { Index }
 import ./products { Choice, Facet, Product, Variant }
 
 pub type Catalog {
   pub readonly version: Text,
   pub readonly names: Names,
-  pub readonly products: List<Product>,
+  pub readonly index: Index,
 }
 
 // The names of each facet's choices, numbered in the order that they were first seen.
@@ -27,7 +28,7 @@ pub fn parse(source: [u8]) -> Catalog fails json.Error {
     products.push(to_product(entry, file.price_bands, edit names))
   }
 
-  Catalog { version: version_of(source), names, products }
+  Catalog { version: version_of(source), names, index: Index(products) }
 }
 
 // A product that was listed twice would be counted twice.

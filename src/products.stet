@@ -14,3 +14,8 @@ pub type Cents = Int where it >= 0
 pub data Variant { sku: Text, price: Cents, choices: List<Choice> }
 
 pub data Product { id: Text, name: Text, variants: List<Variant> }
+
+// A facet with no filter allows every variant, even one that has no value for it.
+pub fn restricts(filters: [Choice], facet: Facet) -> Bool {
+  filters.any(filter => filter.facet == facet)
+}

@@ -32,7 +32,7 @@ pub fn handle_connection(edit connection: listener.Connection, catalog: Frozen<C
 
 fn respond(line: [u8], catalog: Frozen<Catalog>) -> Text {
   match protocol.parse(line) {
-    :open => json.encode(Summary { snapshot: catalog.version, total: catalog.products.size })
+    :open => json.encode(Summary { snapshot: catalog.version, total: catalog.index.total([]) })
   }
 }
 

@@ -1,0 +1,53 @@
+// Up to 64 products, with a bit set of their variants for each choice that any of them has.
+import ./bit_sets { Dense, lane_count, Sparse }
+import ./products { Choice, Facet, Product }
+
+pub type Block {
+  products: List<Product>,
+  layer_count: Size,
+  variants: Sparse,
+  variants_with: Map<Choice, Sparse>,
+}
+
+pub fn Block.new(take products: List<Product>) -> Block {
+  require products.size <= lane_count
+
+  layer_count: Size = products.map(product => product.variants.size).max() else 0
+  var variants = Sparse(), variants_with = Map<Choice, Sparse>()
+  for layer in 0..layer_count {
+    for lane, product in products {
+      variant = product.variants.get(layer) else continue
+      variants.add(layer, lane)
+      for choice in variant.choices {
+        variants_with.get_or_insert(choice, Sparse()).add(layer, lane)
+      }
+    }
+  }
+
+  Block { products, layer_count, variants, variants_with }
+}
+
+// Returns the number of products that match.
+pub fn Block.total(self, filters: [Choice]) -> Int { @matching(filters).lanes().count_ones() }
+
+// Returns the variants that match. All of the filters are applied before the layers are merged, or
+// one variant could supply the color and another the size.
+fn Block.matching(self, filters: [Choice]) -> Dense {
+  var matching = Dense.empty(@layer_count)
+  matching.add_all(@variants)
+  for facet in Facet.all {
+    if products.restricts(filters, facet) { matching.intersect(@allowed_by(filters, facet)) }
+  }
+
+  matching
+}
+
+// Returns the variants that have any of one facet's filters.
+fn Block.allowed_by(self, filters: [Choice], facet: Facet) -> Dense {
+  var allowed = Dense.empty(@layer_count)
+  for filter in filters {
+    if filter.facet == facet and @variants_with.get(filter) is some(set) { allowed.add_all(set) }
+  }
+
+  allowed
+}
