@@ -1,4 +1,6 @@
 // These tests run the real main on a simulated network, disk and clock.
+import json
+import tasks
 import server/scenarios { checkpoint, send_sigterm, start, write_bytes, write_file }
 import ./samples { shop }
 
@@ -18,9 +20,28 @@ fn send(connection: Str, request: Str) -> Text {
   write_bytes(connection, "{request}\n", 1s).bytes().utf8_lossy().trim_end()
 }
 
-test "a client opens the catalog" {
+fn total(connection: Str, request: Str) -> Int {
+  json.parse(send(connection, request)).at("total").int()
+}
+
+test "a client opens the catalog before it searches, and opening it again starts over" {
   with_server(() => {
-    expect send("a", "OPEN") == `{"snapshot":"` + catalog.version_of(shop) + `","total":4}`
+    expect send("a", "ADD color red") == `{"error":"not_open"}`
+    opened = send("a", "OPEN")
+    expect opened == `{"snapshot":"` + catalog.version_of(shop) + `","total":4,"filters":[]}`
+    expect total("a", "ADD color red") == 2
+    expect send("a", "OPEN") == opened
+  })
+}
+
+test "sessions that search at once don't affect each other" {
+  with_server(() => {
+    totals = simulate(only: [], () => tasks.map(["red", "black"], color => {
+      _ = send(color, "OPEN")
+      (total(color, "ADD color {color}"), total(color, "ADD size L"))
+    }))
+
+    expect totals == [(2, 1), (1, 0)]
   })
 }
 

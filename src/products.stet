@@ -19,3 +19,7 @@ pub data Product { id: Text, name: Text, variants: List<Variant> }
 pub fn restricts(filters: [Choice], facet: Facet) -> Bool {
   filters.any(filter => filter.facet == facet)
 }
+
+pub fn without(filters: [Choice], removed: Choice) -> List<Choice> {
+  filters.filter(filter => filter != removed)
+}

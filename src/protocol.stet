@@ -1,25 +1,53 @@
 // What goes over the wire. A request is a line of words, and its reply is a line of JSON.
 import json { Json }
+import ./products { Facet }
+import ./refusal { Refusal }
 
-pub type Request = open
+// ## Requests
 
-// Why a request was refused. The client gets the case's name.
-pub type Refusal =
-  | unknown_command  // The line doesn't begin with a command.
-  | bad_arguments    // An argument is missing, extra, malformed or out of range.
+pub type Request = open | command(Command)
 
-pub data Summary is Json { snapshot: Text, total: Int }
+// What a session can do once it's open.
+pub type Command = status | add(NamedChoice) | remove(NamedChoice) | clear
 
-data Failure is Json { error: Text }
-
-pub fn error_line(code: Str) -> Text { "{json.encode(Failure { error: code })}\n" }
+pub data NamedChoice { facet: Facet, value: Text }
 
 pub fn parse(line: [u8]) -> Request fails Refusal {
-  (command, rest) = split_word(line.utf8() else fail Refusal.unknown_command)
-  match command.upper_ascii() {
-    "OPEN" => if rest.is_empty() { :open } else { fail Refusal.bad_arguments }
+  (word, rest) = split_word(line.utf8() else fail Refusal.unknown_command)
+  verb = word.upper_ascii()
+  if verb != "OPEN" { return :command(parse_command(verb, rest)) }
+
+  check_empty(rest)
+  :open
+}
+
+fn parse_command(verb: Str, rest: Str) -> Command {
+  match verb {
+    "STATUS" => {
+      check_empty(rest)
+      :status
+    }
+    "ADD" => :add(parse_choice(rest))
+    "REMOVE" => :remove(parse_choice(rest))
+    "CLEAR" => {
+      check_empty(rest)
+      :clear
+    }
     else => fail Refusal.unknown_command
   }
+}
+
+// The value is the rest of the line, so it may contain spaces.
+fn parse_choice(text: Str) -> NamedChoice {
+  (facet, value) = split_word(text)
+  if value.is_empty() { fail Refusal.bad_arguments }
+  NamedChoice { facet: parse_facet(facet), value }
+}
+
+fn parse_facet(name: Str) -> Facet { Facet.from_name(name) else fail Refusal.bad_arguments }
+
+fn check_empty(rest: Str) {
+  if not rest.is_empty() { fail Refusal.bad_arguments }
 }
 
 // Returns the first word, and all that follows it.
@@ -27,3 +55,11 @@ fn split_word(text: Str) -> (Str, Str) {
   (word, rest) = text.trim().cut(' ')
   (word, (rest else "").trim())
 }
+
+// ## Replies
+
+pub data Status is Json { snapshot: Text, total: Int, filters: List<NamedChoice> }
+
+data Failure is Json { error: Text }
+
+pub fn error_line(code: Str) -> Text { "{json.encode(Failure { error: code })}\n" }

@@ -1,9 +1,10 @@
 // Handles one connection: it reads each line, runs it, and sends the reply.
-import json
 import net
 import server/listener
 import ./catalog { Catalog }
-import ./protocol { Summary }
+import ./protocol
+import ./refusal { Refusal }
+import ./session { Session }
 
 const max_line_size = 1024  // This leaves room for a command with the longest label.
 
@@ -15,10 +16,11 @@ pub const options: listener.Options = listener.Options {
 }
 
 pub fn handle_connection(edit connection: listener.Connection, catalog: Frozen<Catalog>) {
+  var session: Session? = none
   loop {
     connection.mark_idle()  // A shutdown doesn't wait for a connection that is between requests.
     line = connection.read_line(max_line_size)
-    reply = respond(line, catalog) catch refusal {
+    reply = respond(line, edit session, catalog) catch refusal {
       connection.send(protocol.error_line(refusal.name))
 
       // The client may be speaking another protocol, so its later lines mustn't run as commands.
@@ -30,10 +32,17 @@ pub fn handle_connection(edit connection: listener.Connection, catalog: Frozen<C
   }
 }
 
-fn respond(line: [u8], catalog: Frozen<Catalog>) -> Text {
-  match protocol.parse(line) {
-    :open => json.encode(Summary { snapshot: catalog.version, total: catalog.index.total([]) })
+fn respond(line: [u8], edit session: Session?, catalog: Frozen<Catalog>) -> Text {
+  command: protocol.Command = match protocol.parse(line) {
+    :command(command) => command
+    :open => {
+      session = Session(catalog)
+      :status
+    }
   }
+
+  edit open = session else fail Refusal.not_open
+  open.run(command)
 }
 
 pub fn send_goodbye(socket: net.Conn, reason: listener.EndReason) {

@@ -1,0 +1,41 @@
+// One client's search of one snapshot. Nothing here waits or is shared with another session.
+import json
+import ./catalog { Catalog }
+import ./products { Choice }
+import ./protocol { Command, NamedChoice, Status }
+import ./refusal { Refusal }
+import ./selection { Selection }
+
+pub type Session { catalog: Frozen<Catalog>, selection: Selection }
+
+pub fn Session.new(take catalog: Frozen<Catalog>) -> Session {
+  Session { catalog, selection: Selection() }
+}
+
+// Returns the reply.
+pub fn Session.run(edit self, command: Command) -> Text fails Refusal {
+  match command {
+    :status => {}
+    :add(choice) => @selection.add(@find(choice))
+    :remove(choice) => @selection.remove(@find(choice))
+    :clear => @selection.clear()
+  }
+
+  json.encode(@status())
+}
+
+fn Session.status(self) -> Status {
+  Status {
+    snapshot: @catalog.version,
+    total: @catalog.index.total(@selection.filters),
+    filters: @selection.filters.map(filter => @named(filter)),
+  }
+}
+
+fn Session.find(self, choice: NamedChoice) -> Choice {
+  @catalog.names.find(choice.facet, choice.value) else fail Refusal.no_such_choice
+}
+
+fn Session.named(self, choice: Choice) -> NamedChoice {
+  NamedChoice { facet: choice.facet, value: @catalog.names.name_of(choice) }
+}
