@@ -50,3 +50,11 @@ pub fn Dense.lanes(self) -> u64 {
 
   lanes
 }
+
+// Returns the lanes where the two sets have a member in common.
+pub fn Dense.lanes_shared_with(self, other: Sparse) -> u64 {
+  var lanes: u64 = 0
+  for word in other.words { lanes |= @words[word.layer] & word.bits }
+
+  lanes
+}

@@ -30,6 +30,18 @@ pub fn Block.new(take products: List<Product>) -> Block {
 // Returns the number of products that match.
 pub fn Block.total(self, filters: [Choice]) -> Int { @matching(filters).lanes().count_ones() }
 
+// For each of a facet's choices, adds to `gains` the products that selecting it would find, apart
+// from those that the facet's own filters already find.
+pub fn Block.add_gains(self, filters: [Choice], facet: Facet, edit gains: [Int]) {
+  found = if products.restricts(filters, facet) { @matching(filters).lanes() } else { 0 }
+  candidates = @matching(products.outside(filters, facet))
+  for choice, set in @variants_with {
+    if choice.facet == facet {
+      gains[choice.number] += (candidates.lanes_shared_with(set) & ~found).count_ones()
+    }
+  }
+}
+
 // Returns the variants that match. All of the filters are applied before the layers are merged, or
 // one variant could supply the color and another the size.
 fn Block.matching(self, filters: [Choice]) -> Dense {

@@ -38,3 +38,12 @@ test "totals agree with the plain search" (seed: u64, count: u8, picks: List<Pic
   filters = model.filters_of(picks)
   expect Index(all).total(filters) == model.total(all, filters)
 }
+
+test "counts agree with the plain search" (seed: u64, count: u8, picks: List<Pick>, facet: Facet) {
+  all = model.random_products(seed, count)
+  filters = model.filters_of(picks)
+  expect Index(all).counts(filters, facet, 4) == List.filled_by(
+    4,
+    number => model.total(all, filters + [Choice { facet, number: u32(number) }]),
+  )
+}

@@ -23,3 +23,8 @@ pub fn restricts(filters: [Choice], facet: Facet) -> Bool {
 pub fn without(filters: [Choice], removed: Choice) -> List<Choice> {
   filters.filter(filter => filter != removed)
 }
+
+// Returns the filters of the other facets.
+pub fn outside(filters: [Choice], facet: Facet) -> List<Choice> {
+  filters.filter(filter => filter.facet != facet)
+}

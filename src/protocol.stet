@@ -8,7 +8,7 @@ import ./refusal { Refusal }
 pub type Request = open | command(Command)
 
 // What a session can do once it's open.
-pub type Command = status | add(NamedChoice) | remove(NamedChoice) | clear
+pub type Command = status | add(NamedChoice) | remove(NamedChoice) | clear | counts(List<Facet>)
 
 pub data NamedChoice { facet: Facet, value: Text }
 
@@ -33,6 +33,7 @@ fn parse_command(verb: Str, rest: Str) -> Command {
       check_empty(rest)
       :clear
     }
+    "COUNTS" => :counts(if rest.is_empty() { Facet.all } else { [parse_facet(rest)] })
     else => fail Refusal.unknown_command
   }
 }
@@ -59,6 +60,9 @@ fn split_word(text: Str) -> (Str, Str) {
 // ## Replies
 
 pub data Status is Json { snapshot: Text, total: Int, filters: List<NamedChoice> }
+
+pub data ChoiceCount { facet: Facet, value: Text, count: Int, selected: Bool }
+pub data Counts is Json { total: Int, choices: List<ChoiceCount> }
 
 data Failure is Json { error: Text }
 

@@ -4,7 +4,16 @@ expect parse("ADD color navy blue") == :command(:add(navy_blue))
 expect parse("  remove  color  navy blue ") == :command(:remove(navy_blue))
 
 test "a command with the wrong arguments is refused" {
-  line = each("OPEN x", "STATUS x", "CLEAR x", "ADD", "ADD color", "ADD weight 5", "REMOVE size")
+  line = each(
+    "OPEN x",
+    "STATUS x",
+    "CLEAR x",
+    "ADD",
+    "ADD color",
+    "ADD weight 5",
+    "REMOVE size",
+    "COUNTS weight",
+  )
   expect parse(line) fails :bad_arguments
 }
 

@@ -1,8 +1,8 @@
 // One client's search of one snapshot. Nothing here waits or is shared with another session.
 import json
 import ./catalog { Catalog }
-import ./products { Choice }
-import ./protocol { Command, NamedChoice, Status }
+import ./products { Choice, Facet }
+import ./protocol { ChoiceCount, Command, Counts, NamedChoice, Status }
 import ./refusal { Refusal }
 import ./selection { Selection }
 
@@ -19,6 +19,7 @@ pub fn Session.run(edit self, command: Command) -> Text fails Refusal {
     :add(choice) => @selection.add(@find(choice))
     :remove(choice) => @selection.remove(@find(choice))
     :clear => @selection.clear()
+    :counts(facets) => return json.encode(@counts(facets))
   }
 
   json.encode(@status())
@@ -30,6 +31,24 @@ fn Session.status(self) -> Status {
     total: @catalog.index.total(@selection.filters),
     filters: @selection.filters.map(filter => @named(filter)),
   }
+}
+
+fn Session.counts(self, facets: [Facet]) -> Counts {
+  Counts {
+    total: @catalog.index.total(@selection.filters),
+    choices: facets.flat_map(facet => @choice_counts(facet)),
+  }
+}
+
+fn Session.choice_counts(self, facet: Facet) -> List<ChoiceCount> {
+  choices = @catalog.names.choices_of(facet)
+  counts = @catalog.index.counts(@selection.filters, facet, choices.size)
+  choices.map(choice => ChoiceCount {
+    facet,
+    value: @catalog.names.name_of(choice),
+    count: counts[choice.number],
+    selected: @selection.filters.has(choice),
+  })
 }
 
 fn Session.find(self, choice: NamedChoice) -> Choice {

@@ -36,3 +36,36 @@ test "a repeated or refused filter changes nothing" {
   expect session.send("REMOVE color black") fails Refusal.not_selected
   expect session.send("STATUS") == before
 }
+
+fn Session.panel(edit self, line: Str) -> List<Text> {
+  json.decode<Counts>(@send(line)).choices.map(choice => {
+    "{choice.value} {choice.count}{if choice.selected { " selected" } else { "" }}"
+  })
+}
+
+test "the panel counts products, and lists the choices that would find none" {
+  var session = open_shop()
+  expect session.panel("COUNTS color") == ["red 2", "navy blue 2", "black 1"]
+
+  _ = session.send("ADD color red")
+  expect session.panel("COUNTS size") == ["S 1", "M 1", "L 1"]
+  expect session.panel("COUNTS price") == ["0-1999 1", "2000-4999 0", "5000+ 1"]
+  expect session.panel("COUNTS category") == ["tops 2", "shoes 0", "home 0"]
+}
+
+test "a second color's count includes what the first has found, but nothing twice" {
+  var session = open_shop()
+  _ = session.send("ADD color red")
+  expect session.panel("COUNTS color") == ["red 2 selected", "navy blue 2", "black 3"]
+}
+
+test "every count is the total that selecting its choice gives" (clicks: List<u8>) {
+  var session = open_shop()
+  for click in clicks.first_items(12) {
+    choices = json.decode<Counts>(session.send("COUNTS")).choices
+    expect choices.size == 12
+
+    choice = choices[Int(click) % choices.size]
+    expect session.ask("ADD {choice.facet.name} {choice.value}", "total") == "{choice.count}"
+  }
+}
