@@ -27,3 +27,23 @@ pub fn Index.counts(self, filters: [Choice], facet: Facet, choice_count: Size) -
 
   counts
 }
+
+// A filter, and the number of products that would match without it.
+pub data Removal { filter: Choice, total: Int }
+
+// If a search finds nothing, returns each filter whose removal alone would find something.
+pub fn Index.helpful_removals(self, filters: [Choice]) -> List<Removal> {
+  if @total(filters) > 0 { return [] }
+
+  var removals = List<Removal>()
+  for filter in filters {
+    others = products.without(filters, filter)
+
+    // Removing one of a facet's several filters only narrows the search.
+    if products.restricts(others, filter.facet) { continue }
+    total = @total(others)
+    if total > 0 { removals.push(Removal { filter, total }) }
+  }
+
+  removals
+}

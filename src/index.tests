@@ -47,3 +47,14 @@ test "counts agree with the plain search" (seed: u64, count: u8, picks: List<Pic
     number => model.total(all, filters + [Choice { facet, number: u32(number) }]),
   )
 }
+
+test "removals agree with trying every filter" (seed: u64, count: u8, picks: List<Pick>) {
+  all = model.random_products(seed, count % 8)  // In a small catalog, many searches find nothing.
+  filters = model.filters_of(picks)
+  tried = filters.map(filter => {
+    Removal { filter, total: model.total(all, filters.filter(other => other != filter)) }
+  })
+
+  expect Index(all).helpful_removals(filters)
+    == if model.total(all, filters) == 0 { tried.filter(removal => removal.total > 0) } else { [] }
+}

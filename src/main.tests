@@ -28,7 +28,8 @@ test "a client opens the catalog before it searches, and opening it again starts
   with_server(() => {
     expect send("a", "ADD color red") == `{"error":"not_open"}`
     opened = send("a", "OPEN")
-    expect opened == `{"snapshot":"` + catalog.version_of(shop) + `","total":4,"filters":[]}`
+    expect opened
+      == `{"snapshot":"` + catalog.version_of(shop) + `","total":4,"filters":[],"try_removing":[]}`
     expect total("a", "ADD color red") == 2
     expect send("a", "OPEN") == opened
   })

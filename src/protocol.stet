@@ -59,7 +59,14 @@ fn split_word(text: Str) -> (Str, Str) {
 
 // ## Replies
 
-pub data Status is Json { snapshot: Text, total: Int, filters: List<NamedChoice> }
+pub data Suggestion { facet: Facet, value: Text, total: Int }
+
+pub data Status is Json {
+  snapshot: Text,
+  total: Int,
+  filters: List<NamedChoice>,
+  try_removing: List<Suggestion>,
+}
 
 pub data ChoiceCount { facet: Facet, value: Text, count: Int, selected: Bool }
 pub data Counts is Json { total: Int, choices: List<ChoiceCount> }

@@ -2,7 +2,7 @@
 import json
 import ./catalog { Catalog }
 import ./products { Choice, Facet }
-import ./protocol { ChoiceCount, Command, Counts, NamedChoice, Status }
+import ./protocol { ChoiceCount, Command, Counts, NamedChoice, Status, Suggestion }
 import ./refusal { Refusal }
 import ./selection { Selection }
 
@@ -30,7 +30,18 @@ fn Session.status(self) -> Status {
     snapshot: @catalog.version,
     total: @catalog.index.total(@selection.filters),
     filters: @selection.filters.map(filter => @named(filter)),
+    try_removing: @suggestions(),
   }
+}
+
+// The removal that finds the most comes first.
+fn Session.suggestions(self) -> List<Suggestion> {
+  removals = @catalog.index.helpful_removals(@selection.filters)
+  removals.sorted_by(removal => -removal.total).map(removal => Suggestion {
+    facet: removal.filter.facet,
+    value: @catalog.names.name_of(removal.filter),
+    total: removal.total,
+  })
 }
 
 fn Session.counts(self, facets: [Facet]) -> Counts {

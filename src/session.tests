@@ -69,3 +69,22 @@ test "every count is the total that selecting its choice gives" (clicks: List<u8
     expect session.ask("ADD {choice.facet.name} {choice.value}", "total") == "{choice.count}"
   }
 }
+
+test "when nothing matches, the removals that would help are named, best first" {
+  var session = open_shop()
+  expect session.ask("ADD color black", "try_removing") == "[]"
+  expect session.ask("ADD size L", "try_removing")
+    == `[{"facet":"color","value":"black","total":2},{"facet":"size","value":"L","total":1}]`
+
+  // Now only the size is in the way of a match.
+  expect session.ask("ADD category shoes", "try_removing")
+    == `[{"facet":"size","value":"L","total":1}]`
+}
+
+test "nothing is named when no single removal would help" {
+  var session = open_shop()
+  for line in ["ADD color black", "ADD size S", "ADD category home"] { _ = session.send(line) }
+
+  expect session.ask("STATUS", "total") == "0"
+  expect session.ask("STATUS", "try_removing") == "[]"
+}
