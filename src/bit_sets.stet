@@ -58,3 +58,5 @@ pub fn Dense.lanes_shared_with(self, other: Sparse) -> u64 {
 
   lanes
 }
+
+pub fn Dense.has(self, layer: Size, lane: Lane) -> Bool { has_lane(@words[layer], lane) }

@@ -1,6 +1,6 @@
 // Up to 64 products, with a bit set of their variants for each choice that any of them has.
-import ./bit_sets { Dense, lane_count, Sparse }
-import ./products { Choice, Facet, Product }
+import ./bit_sets { Dense, Lane, lane_count, Sparse }
+import ./products { Choice, Facet, Hit, Product }
 
 pub type Block {
   products: List<Product>,
@@ -40,6 +40,32 @@ pub fn Block.add_gains(self, filters: [Choice], facet: Facet, edit gains: [Int])
       gains[choice.number] += (candidates.lanes_shared_with(set) & ~found).count_ones()
     }
   }
+}
+
+// Returns a hit for each product that matches.
+pub fn Block.hits(self, filters: [Choice]) -> List<Hit> {
+  matching = @matching(filters)
+  lanes = matching.lanes()
+  var hits = List<Hit>()
+  for lane, product in @products {
+    if not bit_sets.has_lane(lanes, lane) { continue }
+    variant = product.variants[cheapest_layer(product, lane, matching)]
+    hits.push(Hit { product, variant, rank: product.rank, price: variant.price })
+  }
+
+  hits
+}
+
+// Of a product's matching variants, returns the position of the first with the lowest price.
+fn cheapest_layer(product: Product, lane: Lane, matching: Dense) -> Size {
+  var cheapest: Size? = none
+  for layer, variant in product.variants {
+    if not matching.has(layer, lane) { continue }
+    if cheapest is some(best) and product.variants[best].price <= variant.price { continue }
+    cheapest = layer
+  }
+
+  cheapest else panic("a product that matches has a variant that does")
 }
 
 // Returns the variants that match. All of the filters are applied before the layers are merged, or

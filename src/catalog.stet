@@ -2,6 +2,7 @@
 import codec
 import json
 import sha256
+import unicode
 import ./catalog_file { BandStarts, CatalogFile, ProductEntry }
 import ./index { Index }
 import ./products { Choice, Facet, Product, Variant }
@@ -24,8 +25,9 @@ pub fn parse(source: [u8]) -> Catalog fails json.Error {
 
   var names = Names {}, products = List<Product>()
   for band in catalog_file.band_names(file.price_bands) { _ = names.add(:price, band) }
-  for entry in file.products {
-    products.push(to_product(entry, file.price_bands, edit names))
+  ranks = ranks_by_name(file.products)
+  for at, entry in file.products {
+    products.push(to_product(entry, ranks[at], file.price_bands, edit names))
   }
 
   Catalog { version: version_of(source), names, index: Index(products) }
@@ -42,7 +44,19 @@ fn check_ids(entries: [ProductEntry]) {
   }
 }
 
-fn to_product(entry: ProductEntry, bands: BandStarts, edit names: Names) -> Product {
+// Returns each product's position in order of name, ignoring case, and then of id.
+fn ranks_by_name(entries: [ProductEntry]) -> List<Int> {
+  var keys =
+    List.filled_by(entries.size, at => (unicode.lower(entries[at].name), entries[at].id[..], at))
+  keys.sort()
+
+  var ranks = List.filled(entries.size, 0)
+  for rank, (_, _, at) in keys { ranks[at] = rank }
+
+  ranks
+}
+
+fn to_product(entry: ProductEntry, rank: Int, bands: BandStarts, edit names: Names) -> Product {
   category = names.add(:category, entry.category)
   var variants = List<Variant>()
   for variant in entry.variants {
@@ -53,7 +67,7 @@ fn to_product(entry: ProductEntry, bands: BandStarts, edit names: Names) -> Prod
     variants.push(Variant { sku: variant.sku, price: variant.price, choices })
   }
 
-  Product { id: entry.id, name: entry.name, variants }
+  Product { id: entry.id, name: entry.name, rank, variants }
 }
 
 // Returns the choice that has this name, which is added if it's new.

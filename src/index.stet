@@ -1,7 +1,7 @@
 // Searches all of a catalog's products, a block at a time.
 import ./bit_sets { lane_count }
 import ./block { Block }
-import ./products { Choice, Facet, Product }
+import ./products { Choice, Facet, Hit, Product }
 
 pub type Index { blocks: List<Block> }
 
@@ -17,6 +17,11 @@ pub fn Index.new(take all: List<Product>) -> Index {
 
 // Returns the number of products that match.
 pub fn Index.total(self, filters: [Choice]) -> Int { @blocks.sum(block => block.total(filters)) }
+
+// Returns a hit for each product that matches, in no useful order.
+pub fn Index.hits(self, filters: [Choice]) -> List<Hit> {
+  @blocks.flat_map(block => block.hits(filters))
+}
 
 // Returns the total that selecting each of a facet's choices would give, by the choice's number.
 pub fn Index.counts(self, filters: [Choice], facet: Facet, choice_count: Size) -> List<Int> {

@@ -10,6 +10,7 @@ fn product_with(variants: [List<Choice>]) -> Product {
   Product {
     id: "p",
     name: "p",
+    rank: 0,
     variants: variants.map(choices => Variant { sku: "v", price: 1, choices }),
   }
 }

@@ -15,12 +15,14 @@ pub fn filters_of(picks: [Pick]) -> List<Choice> {
 // Up to 255 products, which is four blocks. Some have no variants, and a few have over 64.
 pub fn random_products(seed: u64, count: u8) -> List<Product> {
   var rng = random.new(seed), all = List<Product>()
+  var ranks = List.filled_by(Int(count), rank => rank)
+  rng.shuffle(edit ranks)
   for number in 0..Int(count) {
     variant_count = if rng.below(50) == 0 { 60 + rng.below(10) } else { rng.below(5) }
     var variants = List<Variant>()
     for at in 0..variant_count { variants.push(random_variant(edit rng, "{number}-{at}")) }
 
-    all.push(Product { id: "{number}", name: "name {rng.below(30)}", variants })
+    all.push(Product { id: "{number}", name: "name {number}", rank: ranks[number], variants })
   }
 
   all

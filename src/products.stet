@@ -13,7 +13,12 @@ pub type Cents = Int where it >= 0
 // `choices` has all that describes the variant, including its product's category.
 pub data Variant { sku: Text, price: Cents, choices: List<Choice> }
 
-pub data Product { id: Text, name: Text, variants: List<Variant> }
+// `rank` is the product's position when the whole catalog is sorted by name.
+pub data Product { id: Text, name: Text, rank: Int, variants: List<Variant> }
+
+// A product that matches, with the cheapest of its variants that do. The rank and the price are
+// repeated here so that a sort doesn't have to visit the products.
+pub data Hit { product: read Product, variant: read Variant, rank: Int, price: Cents }
 
 // A facet with no filter allows every variant, even one that has no value for it.
 pub fn restricts(filters: [Choice], facet: Facet) -> Bool {

@@ -1,5 +1,6 @@
 // What goes over the wire. A request is a line of words, and its reply is a line of JSON.
 import json { Json }
+import ./pages { Order, PageNumber, PageSize }
 import ./products { Facet }
 import ./refusal { Refusal }
 
@@ -8,9 +9,19 @@ import ./refusal { Refusal }
 pub type Request = open | command(Command)
 
 // What a session can do once it's open.
-pub type Command = status | add(NamedChoice) | remove(NamedChoice) | clear | counts(List<Facet>)
+pub type Command =
+  | status
+  | add(NamedChoice)
+  | remove(NamedChoice)
+  | clear
+  | counts(List<Facet>)
+  | page(PageRequest)
 
 pub data NamedChoice { facet: Facet, value: Text }
+
+pub data PageRequest { order: Order, number: PageNumber, size: PageSize }
+
+const default_page_size = 20
 
 pub fn parse(line: [u8]) -> Request fails Refusal {
   (word, rest) = split_word(line.utf8() else fail Refusal.unknown_command)
@@ -34,6 +45,7 @@ fn parse_command(verb: Str, rest: Str) -> Command {
       :clear
     }
     "COUNTS" => :counts(if rest.is_empty() { Facet.all } else { [parse_facet(rest)] })
+    "PAGE" => :page(parse_page(rest) else fail Refusal.bad_arguments)
     else => fail Refusal.unknown_command
   }
 }
@@ -43,6 +55,16 @@ fn parse_choice(text: Str) -> NamedChoice {
   (facet, value) = split_word(text)
   if value.is_empty() { fail Refusal.bad_arguments }
   NamedChoice { facet: parse_facet(facet), value }
+}
+
+fn parse_page(text: Str) -> PageRequest? {
+  (order, rest) = split_word(text)
+  (number, size) = split_word(rest)
+  PageRequest {
+    order: try Order.from_name(order),
+    number: try PageNumber.of(try number.to_int()),
+    size: if size.is_empty() { default_page_size } else { try PageSize.of(try size.to_int()) },
+  }
 }
 
 fn parse_facet(name: Str) -> Facet { Facet.from_name(name) else fail Refusal.bad_arguments }
@@ -70,6 +92,10 @@ pub data Status is Json {
 
 pub data ChoiceCount { facet: Facet, value: Text, count: Int, selected: Bool }
 pub data Counts is Json { total: Int, choices: List<ChoiceCount> }
+
+// `sku` and `price` are those of the product's cheapest matching variant.
+pub data Listing { id: Text, name: Text, sku: Text, price: Int }
+pub data Page is Json { total: Int, page: Int, pages: Int, products: List<Listing> }
 
 data Failure is Json { error: Text }
 

@@ -25,3 +25,11 @@ test "anything else isn't a command" {
 test "no line makes the parser panic" (line: List<u8>) {
   _ = parse(line) catch _ {}
 }
+
+expect parse("PAGE name 2") == :command(:page(PageRequest { order: :name, number: 2, size: 20 }))
+
+test "a page needs an order and a number, and a size that's in range" {
+  rest = each("", "name", "age 1", "name 0", "name 1 0", "name 1 1001", "name 1 5 5")
+  expect parse("PAGE {rest}") fails :bad_arguments
+  expect parse("PAGE name 9223372036854775808") fails :bad_arguments
+}

@@ -1,8 +1,11 @@
 // One client's search of one snapshot. Nothing here waits or is shared with another session.
 import json
 import ./catalog { Catalog }
+import ./pages
 import ./products { Choice, Facet }
-import ./protocol { ChoiceCount, Command, Counts, NamedChoice, Status, Suggestion }
+import ./protocol {
+  ChoiceCount, Command, Counts, Listing, NamedChoice, Page, PageRequest, Status, Suggestion,
+}
 import ./refusal { Refusal }
 import ./selection { Selection }
 
@@ -20,6 +23,7 @@ pub fn Session.run(edit self, command: Command) -> Text fails Refusal {
     :remove(choice) => @selection.remove(@find(choice))
     :clear => @selection.clear()
     :counts(facets) => return json.encode(@counts(facets))
+    :page(request) => return json.encode(@page(request))
   }
 
   json.encode(@status())
@@ -60,6 +64,22 @@ fn Session.choice_counts(self, facet: Facet) -> List<ChoiceCount> {
     count: counts[choice.number],
     selected: @selection.filters.has(choice),
   })
+}
+
+fn Session.page(self, request: PageRequest) -> Page {
+  var hits = @catalog.index.hits(@selection.filters)
+  pages.sort(edit hits, request.order)
+  Page {
+    total: hits.size,
+    page: request.number,
+    pages: pages.page_count(hits, request.size),
+    products: pages.page_of(hits, request.number, request.size).map(hit => Listing {
+      id: hit.product.id,
+      name: hit.product.name,
+      sku: hit.variant.sku,
+      price: hit.price,
+    }),
+  }
 }
 
 fn Session.find(self, choice: NamedChoice) -> Choice {

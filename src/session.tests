@@ -88,3 +88,31 @@ test "nothing is named when no single removal would help" {
   expect session.ask("STATUS", "total") == "0"
   expect session.ask("STATUS", "try_removing") == "[]"
 }
+
+fn Session.listed(edit self, line: Str) -> List<Text> {
+  json.decode<Page>(@send(line)).products.map(listing => "{listing.sku} {listing.price}")
+}
+
+test "results are sorted by name whatever its case, or by price" {
+  var session = open_shop()
+  expect session.listed("PAGE name 1")
+    == ["boot-k-m 9000", "hoodie-b-l 4000", "mug 800", "tee-r-s 1500"]
+  expect session.listed("PAGE price 1 3") == ["mug 800", "tee-r-s 1500", "hoodie-b-l 4000"]
+  expect session.listed("PAGE price_desc 2 3") == ["mug 800"]
+  expect session.send("PAGE name {Int.max_value()} 3")
+    == `{"total":4,"page":9223372036854775807,"pages":2,"products":[]}`
+}
+
+test "a product's price is that of its cheapest variant that matches" {
+  var session = open_shop()
+  _ = session.send("ADD size L")
+  expect session.listed("PAGE price 1") == ["hoodie-b-l 4000", "tee-b-l 4500"]
+  _ = session.send("ADD color red")
+  expect session.listed("PAGE price 1") == ["hoodie-r-l 5000"]
+}
+
+test "products with the same name are in order of id" {
+  var session = Session(Frozen.of(catalog.parse(shop.replace("Tee", "MUG").replace("Boot", "mug"))))
+  expect session.listed("PAGE name 1")
+    == ["hoodie-b-l 4000", "boot-k-m 9000", "mug 800", "tee-r-s 1500"]
+}
