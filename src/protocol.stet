@@ -3,6 +3,7 @@ import json { Json }
 import ./pages { Order, PageNumber, PageSize }
 import ./products { Facet }
 import ./refusal { Refusal }
+import ./selection { SavedName }
 
 // ## Requests
 
@@ -14,6 +15,10 @@ pub type Command =
   | add(NamedChoice)
   | remove(NamedChoice)
   | clear
+  | back
+  | save(SavedName)
+  | restore(SavedName)
+  | forget(SavedName)
   | counts(List<Facet>)
   | page(PageRequest)
 
@@ -44,6 +49,13 @@ fn parse_command(verb: Str, rest: Str) -> Command {
       check_empty(rest)
       :clear
     }
+    "BACK" => {
+      check_empty(rest)
+      :back
+    }
+    "SAVE" => :save(parse_name(rest))
+    "RESTORE" => :restore(parse_name(rest))
+    "FORGET" => :forget(parse_name(rest))
     "COUNTS" => :counts(if rest.is_empty() { Facet.all } else { [parse_facet(rest)] })
     "PAGE" => :page(parse_page(rest) else fail Refusal.bad_arguments)
     else => fail Refusal.unknown_command
@@ -66,6 +78,8 @@ fn parse_page(text: Str) -> PageRequest? {
     size: if size.is_empty() { default_page_size } else { try PageSize.of(try size.to_int()) },
   }
 }
+
+fn parse_name(text: Str) -> SavedName { SavedName.of(text) else fail Refusal.bad_arguments }
 
 fn parse_facet(name: Str) -> Facet { Facet.from_name(name) else fail Refusal.bad_arguments }
 

@@ -13,6 +13,9 @@ test "a command with the wrong arguments is refused" {
     "ADD weight 5",
     "REMOVE size",
     "COUNTS weight",
+    "BACK 2",
+    "SAVE",
+    "RESTORE {"x".repeat(101)}",
   )
   expect parse(line) fails :bad_arguments
 }

@@ -6,3 +6,6 @@ pub type Refusal =
   | no_such_choice    // The snapshot has no such value for that facet.
   | not_selected      // The filter to remove isn't selected.
   | too_many_filters  // The selection is as large as it may be.
+  | no_earlier_step   // There's nothing to go back to.
+  | not_saved         // No selection is saved under that name.
+  | too_many_saved    // The session has as many saved selections as it may.

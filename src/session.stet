@@ -22,6 +22,10 @@ pub fn Session.run(edit self, command: Command) -> Text fails Refusal {
     :add(choice) => @selection.add(@find(choice))
     :remove(choice) => @selection.remove(@find(choice))
     :clear => @selection.clear()
+    :back => @selection.back()
+    :save(name) => @selection.save(name)
+    :restore(name) => @selection.restore(name)
+    :forget(name) => @selection.forget(name)
     :counts(facets) => return json.encode(@counts(facets))
     :page(request) => return json.encode(@page(request))
   }

@@ -116,3 +116,28 @@ test "products with the same name are in order of id" {
   expect session.listed("PAGE name 1")
     == ["hoodie-b-l 4000", "boot-k-m 9000", "mug 800", "tee-r-s 1500"]
 }
+
+test "BACK undoes each change in turn, and skips the requests that changed nothing" {
+  var session = open_shop(), seen = List<Text>()
+  for line in ["ADD color red", "ADD size L", "REMOVE color red", "CLEAR"] {
+    seen.push(session.send("STATUS"))
+    _ = session.send(line)
+    _ = session.send(line) catch _ { "" }
+  }
+
+  for status in reverse seen { expect session.send("BACK") == status }
+  expect session.send("BACK") fails Refusal.no_earlier_step
+}
+
+test "a saved selection is restored as it was, and that can be undone" {
+  var session = open_shop()
+  red = session.send("ADD color red")
+  expect session.send("SAVE my reds") == red
+  red_and_large = session.send("ADD size L")
+
+  expect session.send("RESTORE my reds") == red
+  expect session.send("BACK") == red_and_large
+
+  expect session.send("FORGET my reds") == red_and_large
+  expect session.send(each("RESTORE my reds", "FORGET my reds")) fails Refusal.not_saved
+}
