@@ -1,7 +1,10 @@
 // These tests run the real main on a simulated network, disk and clock.
 import json
 import tasks
-import server/scenarios { checkpoint, send_sigterm, start, write_bytes, write_file }
+import server/scenarios {
+  checkpoint, reload_config, remove_file, send_sigterm, start, wait, write_bytes, write_file,
+}
+import ./catalog
 import ./samples { shop }
 
 with scenarios
@@ -9,7 +12,7 @@ with scenarios
 fn with_server(scenario: fn()) {
   scenarios.run(
     main,
-    settings: ["--listen", "127.0.0.1:8090", "--catalog", "catalog.json"],
+    settings: ["--listen", "127.0.0.1:8090", "--catalog", "catalog.json", "--keep-snapshots", "3"],
     files: [("catalog.json", shop)],
     scenario,
   )
@@ -79,5 +82,80 @@ test "the server doesn't start with a bad catalog, and says what's wrong" {
     start([])
     expect since.exit_codes() == [2]
     expect since.was_logged("products[3].id")
+  })
+}
+
+// ## Reloading
+
+// The shop with a red boot, at a price that makes each edition of the file different.
+fn red_boots(edition: Int) -> Text {
+  shop.replace("black", "red").replace("9000", "{9000 + edition}")
+}
+
+fn publish(contents: Str) {
+  reload_config([("catalog.json", contents)])
+  wait(1s)
+}
+
+test "a session keeps its snapshot when the file changes, until it opens another" {
+  with_server(() => {
+    _ = send("a", "OPEN")
+    _ = send("a", "ADD color red")
+    requests = "STATUS\nCOUNTS\nPAGE price 1"
+    before = send("a", requests)
+
+    write_file("catalog.json", red_boots(1))
+    wait(10s)
+    expect send("a", requests) == before
+
+    expect send("a", "OPEN").contains(catalog.version_of(red_boots(1)))
+    expect total("a", "ADD color red") == 3
+  })
+}
+
+test "clients that search during a reload each see one whole snapshot" {
+  with_server(() => {
+    (replies, _) = simulate(
+      only: [],
+      () => tasks.all(
+        () => tasks.map_index(3, i => {
+          version = json.parse(send("client-{i}", "OPEN")).at("snapshot").text()
+          (copy version, total("client-{i}", "ADD color red"))
+        }),
+        () => publish(red_boots(1)),
+      ),
+    )
+
+    allowed = [(catalog.version_of(shop), 2), (catalog.version_of(red_boots(1)), 3)]
+    expect replies.all(reply => allowed.has(reply))
+  })
+}
+
+test "a bad or missing file leaves the last good snapshot in use, until it's mended" {
+  with_server(() => {
+    opened = send("a", "OPEN")
+    if each(true, false) { publish(shop[..100]) } else { remove_file("catalog.json") }
+    wait(10s)
+    expect send("a", "OPEN") == opened
+
+    publish(red_boots(1))
+    expect send("a", "OPEN").contains(catalog.version_of(red_boots(1)))
+  })
+}
+
+test "a session expires once its snapshot isn't one of the newest, and can start again" {
+  with_server(() => {
+    _ = send("a", "OPEN")
+
+    // Reloading the same contents makes no new snapshot.
+    for edition in [1, 1, 1, 2, 2] { publish(red_boots(edition)) }
+    expect total("a", "ADD color red") == 2
+
+    // This comes halfway through a request, which mustn't be lost.
+    expect write_bytes("a", "STA", 1s).bytes() == ""
+    publish(red_boots(3))
+    expect send("a", "TUS") == `{"error":"expired"}`
+    expect total("a", "OPEN") == 4
+    expect total("a", "ADD color red") == 3
   })
 }

@@ -3,6 +3,7 @@ pub type Refusal =
   | unknown_command   // The line doesn't begin with a command.
   | bad_arguments     // An argument is missing, extra, malformed or out of range.
   | not_open          // The client hasn't sent OPEN.
+  | expired           // The session's snapshot is too old, so the client has to send OPEN again.
   | no_such_choice    // The snapshot has no such value for that facet.
   | not_selected      // The filter to remove isn't selected.
   | too_many_filters  // The selection is as large as it may be.

@@ -1,10 +1,10 @@
 // Handles one connection: it reads each line, runs it, and sends the reply.
 import net
 import server/listener
-import ./catalog { Catalog }
 import ./protocol
 import ./refusal { Refusal }
 import ./session { Session }
+import ./snapshots { Snapshots }
 
 const max_line_size = 1024  // This leaves room for a command with the longest label.
 
@@ -16,12 +16,19 @@ pub const options: listener.Options = listener.Options {
   memory_per_connection: 512 << 10,  // enough for a full history and every saved selection
 }
 
-pub fn handle_connection(edit connection: listener.Connection, catalog: Frozen<Catalog>) {
-  var session: Session? = none
+type State = not_open | open(serial: Int, session: Session) | expired
+
+pub fn handle_connection(edit connection: listener.Connection) {
+  var state = State.not_open
   loop {
     connection.mark_idle()  // A shutdown doesn't wait for a connection that is between requests.
-    line = connection.read_line(max_line_size)
-    reply = respond(line, edit session, catalog) catch refusal {
+
+    // Even a silent client lets go of its snapshot as soon as that expires.
+    received = connection.read_line_or(max_line_size, snapshots.published, () => is_outdated(state))
+    if is_outdated(state) { state = :expired }
+    line = received else continue
+
+    reply = respond(line, edit state) catch refusal {
       connection.send(protocol.error_line(refusal.name))
 
       // The client may be speaking another protocol, so its later lines mustn't run as commands.
@@ -33,17 +40,23 @@ pub fn handle_connection(edit connection: listener.Connection, catalog: Frozen<C
   }
 }
 
-fn respond(line: [u8], edit session: Session?, catalog: Frozen<Catalog>) -> Text {
+fn is_outdated(state: State) -> Bool { state is :open(serial, _) and Snapshots.has_expired(serial) }
+
+fn respond(line: [u8], edit state: State) -> Text {
   command: protocol.Command = match protocol.parse(line) {
     :command(command) => command
     :open => {
-      session = Session(catalog)
+      snapshot = Snapshots.newest()
+      state = :open(snapshot.serial, Session(snapshot.catalog))
       :status
     }
   }
 
-  edit open = session else fail Refusal.not_open
-  open.run(command)
+  match edit state {
+    :open(_, session) => session.run(command)
+    :not_open => fail Refusal.not_open
+    :expired => fail Refusal.expired
+  }
 }
 
 pub fn send_goodbye(socket: net.Conn, reason: listener.EndReason) {
