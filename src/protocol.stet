@@ -7,11 +7,10 @@ import ./selection { SavedName }
 
 // ## Requests
 
-pub type Request = open | command(Command)
+pub type Request = open | change(Change) | query(Query)
 
-// What a session can do once it's open.
-pub type Command =
-  | status
+// A change to the selection, which is answered as STATUS is.
+pub type Change =
   | add(NamedChoice)
   | remove(NamedChoice)
   | clear
@@ -19,8 +18,8 @@ pub type Command =
   | save(SavedName)
   | restore(SavedName)
   | forget(SavedName)
-  | counts(List<Facet>)
-  | page(PageRequest)
+
+pub type Query = status | counts(List<Facet>) | page(PageRequest)
 
 pub data NamedChoice { facet: Facet, value: Text }
 
@@ -30,34 +29,18 @@ const default_page_size = 20
 
 pub fn parse(line: [u8]) -> Request fails Refusal {
   (word, rest) = split_word(line.utf8() else fail Refusal.unknown_command)
-  verb = word.upper_ascii()
-  if verb != "OPEN" { return :command(parse_command(verb, rest)) }
-
-  check_empty(rest)
-  :open
-}
-
-fn parse_command(verb: Str, rest: Str) -> Command {
-  match verb {
-    "STATUS" => {
-      check_empty(rest)
-      :status
-    }
-    "ADD" => :add(parse_choice(rest))
-    "REMOVE" => :remove(parse_choice(rest))
-    "CLEAR" => {
-      check_empty(rest)
-      :clear
-    }
-    "BACK" => {
-      check_empty(rest)
-      :back
-    }
-    "SAVE" => :save(parse_name(rest))
-    "RESTORE" => :restore(parse_name(rest))
-    "FORGET" => :forget(parse_name(rest))
-    "COUNTS" => :counts(if rest.is_empty() { Facet.all } else { [parse_facet(rest)] })
-    "PAGE" => :page(parse_page(rest) else fail Refusal.bad_arguments)
+  match word.upper_ascii() {
+    "OPEN" => without_arguments(rest, :open)
+    "ADD" => :change(:add(parse_choice(rest)))
+    "REMOVE" => :change(:remove(parse_choice(rest)))
+    "CLEAR" => without_arguments(rest, :change(:clear))
+    "BACK" => without_arguments(rest, :change(:back))
+    "SAVE" => :change(:save(parse_name(rest)))
+    "RESTORE" => :change(:restore(parse_name(rest)))
+    "FORGET" => :change(:forget(parse_name(rest)))
+    "STATUS" => without_arguments(rest, :query(:status))
+    "COUNTS" => :query(:counts(if rest.is_empty() { Facet.all } else { [parse_facet(rest)] }))
+    "PAGE" => :query(:page(parse_page(rest) else fail Refusal.bad_arguments))
     else => fail Refusal.unknown_command
   }
 }
@@ -83,8 +66,9 @@ fn parse_name(text: Str) -> SavedName { SavedName.of(text) else fail Refusal.bad
 
 fn parse_facet(name: Str) -> Facet { Facet.from_name(name) else fail Refusal.bad_arguments }
 
-fn check_empty(rest: Str) {
+fn without_arguments(rest: Str, take request: Request) -> Request {
   if not rest.is_empty() { fail Refusal.bad_arguments }
+  request
 }
 
 // Returns the first word, and all that follows it.

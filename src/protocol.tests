@@ -1,7 +1,7 @@
 const navy_blue = NamedChoice { facet: :color, value: "navy blue" }
 
-expect parse("ADD color navy blue") == :command(:add(navy_blue))
-expect parse("  remove  color  navy blue ") == :command(:remove(navy_blue))
+expect parse("ADD color navy blue") == :change(:add(navy_blue))
+expect parse("  remove  color  navy blue ") == :change(:remove(navy_blue))
 
 test "a command with the wrong arguments is refused" {
   line = each(
@@ -29,7 +29,7 @@ test "no line makes the parser panic" (line: List<u8>) {
   _ = parse(line) catch _ {}
 }
 
-expect parse("PAGE name 2") == :command(:page(PageRequest { order: :name, number: 2, size: 20 }))
+expect parse("PAGE name 2") == :query(:page(PageRequest { order: :name, number: 2, size: 20 }))
 
 test "a page needs an order and a number, and a size that's in range" {
   rest = each("", "name", "age 1", "name 0", "name 1 0", "name 1 1001", "name 1 5 5")

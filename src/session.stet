@@ -4,7 +4,7 @@ import ./catalog { Catalog }
 import ./pages
 import ./products { Choice, Facet }
 import ./protocol {
-  ChoiceCount, Command, Counts, Listing, NamedChoice, Page, PageRequest, Status, Suggestion,
+  Change, ChoiceCount, Counts, Listing, NamedChoice, Page, PageRequest, Query, Status, Suggestion,
 }
 import ./refusal { Refusal }
 import ./selection { Selection }
@@ -15,10 +15,8 @@ pub fn Session.new(take catalog: Frozen<Catalog>) -> Session {
   Session { catalog, selection: Selection() }
 }
 
-// Returns the reply.
-pub fn Session.run(edit self, command: Command) -> Text fails Refusal {
-  match command {
-    :status => {}
+pub fn Session.apply(edit self, change: Change) fails Refusal {
+  match change {
     :add(choice) => @selection.add(@find(choice))
     :remove(choice) => @selection.remove(@find(choice))
     :clear => @selection.clear()
@@ -26,11 +24,16 @@ pub fn Session.run(edit self, command: Command) -> Text fails Refusal {
     :save(name) => @selection.save(name)
     :restore(name) => @selection.restore(name)
     :forget(name) => @selection.forget(name)
-    :counts(facets) => return json.encode(@counts(facets))
-    :page(request) => return json.encode(@page(request))
   }
+}
 
-  json.encode(@status())
+// Returns the reply's JSON.
+pub fn Session.answer(self, query: Query) -> Text {
+  match query {
+    :status => json.encode(@status())
+    :counts(facets) => json.encode(@counts(facets))
+    :page(request) => json.encode(@page(request))
+  }
 }
 
 fn Session.status(self) -> Status {

@@ -3,8 +3,14 @@ import ./samples { shop }
 fn open_shop() -> Session { Session(Frozen.of(catalog.parse(shop))) }
 
 fn Session.send(edit self, line: Str) -> Text {
-  :command(command) = protocol.parse(line) else panic("the session is already open")
-  @run(command)
+  match protocol.parse(line) {
+    :open => panic("the session is already open")
+    :query(query) => @answer(query)
+    :change(change) => {
+      @apply(change)
+      @answer(:status)
+    }
+  }
 }
 
 // Returns one field of the reply, as JSON.

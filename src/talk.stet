@@ -1,7 +1,8 @@
 // Handles one connection: it reads each line, runs it, and sends the reply.
+import cores
 import net
 import server/listener
-import ./protocol
+import ./protocol { Query }
 import ./refusal { Refusal }
 import ./session { Session }
 import ./snapshots { Snapshots }
@@ -36,24 +37,33 @@ pub fn handle_connection(edit connection: listener.Connection) {
       continue
     }
 
-    connection.send("{reply}\n")
+    text = reply else fail listener.EndReason.aborted
+    connection.reserve_memory(text.size)  // A client that reads slowly keeps its reply in memory.
+    connection.send("{text}\n")
   }
 }
 
 fn is_outdated(state: State) -> Bool { state is :open(serial, _) and Snapshots.has_expired(serial) }
 
-fn respond(line: [u8], edit state: State) -> Text {
-  command: protocol.Command = match protocol.parse(line) {
-    :command(command) => command
-    :open => {
-      snapshot = Snapshots.newest()
-      state = :open(snapshot.serial, Session(snapshot.catalog))
-      :status
-    }
+// Returns none if the connection's task was canceled.
+fn respond(line: [u8], edit state: State) -> Text? {
+  request = protocol.parse(line)
+  if request is :open {
+    snapshot = Snapshots.newest()
+    state = :open(snapshot.serial, Session(snapshot.catalog))
   }
 
-  match edit state {
-    :open(_, session) => session.run(command)
+  edit session = state.session()
+  if request is :change(change) { session.apply(change) }
+  query: Query = if request is :query(asked) { asked } else { :status }
+
+  // A search of a large catalog takes long enough to hold up the other connections.
+  cores.compute(() => session.answer(query))
+}
+
+fn State.session(edit self) -> edit Session fails Refusal {
+  match edit self {
+    :open(_, session) => session
     :not_open => fail Refusal.not_open
     :expired => fail Refusal.expired
   }
