@@ -1,34 +1,180 @@
 // Up to 64 products, with a bit set of their variants for each choice that any of them has.
 import ./bit_sets { Dense, Lane, lane_count, Sparse }
+import ./meaning { has_one_of, match_count, matches, passes, variant_matches }
 import ./products { Choice, Facet, Hit, Product }
 
 pub type Block {
-  products: List<Product>,
+  pub readonly products: List<Product>,
   layer_count: Size,
   variants: Sparse,
   variants_with: Map<Choice, Sparse>,
 }
+  // The bit sets say exactly which variants there are, and which choices each one has.
+  claim @products.size <= lane_count
+  claim every layer: Int, lane: Int {
+    @variants.holds(layer, lane) == is_variant(@products, layer, lane)
+  }
+  claim every choice: Choice, layer: Int, lane: Int {
+    is_listed(@variants_with, choice, layer, lane) == has_choice(@products, choice, layer, lane)
+  }
+
+spec fn is_variant(all: [Product], layer: Int, lane: Int) -> Bool {
+  0 <= lane < all.size and 0 <= layer < all[lane].variants.size
+}
+
+spec fn has_choice(all: [Product], choice: Choice, layer: Int, lane: Int) -> Bool {
+  is_variant(all, layer, lane) and all[lane].variants[layer].choices.has(choice)
+}
+
+spec fn is_listed(sets: Map<Choice, Sparse>, choice: Choice, layer: Int, lane: Int) -> Bool {
+  sets.get(choice) is some(set) and set.holds(layer, lane)
+}
 
 pub fn Block.new(take products: List<Product>) -> Block {
   require products.size <= lane_count
+  claim result.products == products
 
   layer_count: Size = products.map(product => product.variants.size).max() else 0
   var variants = Sparse(), variants_with = Map<Choice, Sparse>()
   for layer in 0..layer_count {
+    invariant every y: Int, x: Int {
+      variants.holds(y, x) == (y < layer and is_variant(products, y, x))
+    }
+
+    invariant every choice: Choice, y: Int, x: Int {
+      is_listed(variants_with, choice, y, x) == (y < layer and has_choice(products, choice, y, x))
+    }
+
     for lane, product in products {
+      invariant every y: Int, x: Int {
+        variants.holds(y, x) == (is_before(y, x, layer, lane) and is_variant(products, y, x))
+      }
+
+      invariant every choice: Choice, y: Int, x: Int {
+        is_listed(variants_with, choice, y, x)
+          == (is_before(y, x, layer, lane) and has_choice(products, choice, y, x))
+      }
+
       variant = product.variants.get(layer) else continue
       variants.add(layer, lane)
-      for choice in variant.choices {
-        variants_with.get_or_insert(choice, Sparse()).add(layer, lane)
-      }
+      list_variant(edit variants_with, variant.choices, layer, lane)
     }
   }
 
   Block { products, layer_count, variants, variants_with }
 }
 
+spec fn is_before(y: Int, x: Int, layer: Int, lane: Int) -> Bool {
+  y < layer or (y == layer and x < lane)
+}
+
+// Adds a variant to the set of each of its choices.
+fn list_variant(edit sets: Map<Choice, Sparse>, choices: [Choice], layer: Size, lane: Lane) {
+  claim every choice: Choice, y: Int, x: Int {
+    is_listed(sets, choice, y, x)
+      == (is_listed(old sets, choice, y, x) or (y == layer and x == lane and choices.has(choice)))
+  }
+
+  for at, added in choices {
+    invariant every choice: Choice, y: Int, x: Int {
+      is_listed(sets, choice, y, x)
+        == (is_listed(old sets, choice, y, x)
+          or (y == layer and x == lane and choices[..at].has(choice)))
+    }
+
+    sets.get_or_insert(added, Sparse()).add(layer, lane)
+  }
+}
+
+// ## Matching
+
 // Returns the number of products that match.
-pub fn Block.total(self, filters: [Choice]) -> Int { @matching(filters).lanes().count_ones() }
+pub fn Block.total(self, filters: [Choice]) -> Int {
+  claim result == match_count(@products, filters)
+
+  lanes = @matching_lanes(filters)
+  proof lanes_count_products(lanes, @products, product => matches(product, filters))
+  bit_sets.count_lanes(lanes)
+}
+
+proof fn lanes_count_products(lanes: u64, all: [Product], test: fn(Product) -> Bool) {
+  require all.size <= lane_count
+  require every lane in 0..lane_count {
+    has_bit(lanes, lane) == (lane < all.size and test(all[lane]))
+  }
+
+  claim range_list(0, lane_count).count(lane => has_bit(lanes, lane)) == all.count(test)
+
+  first_lanes_count_products(lanes, all, test, lane_count)
+}
+
+proof fn first_lanes_count_products(lanes: u64, all: [Product], test: fn(Product) -> Bool, n: Int) {
+  require 0 <= n
+  require every lane in 0..n {
+    has_bit(lanes, lane) == (lane < all.size and test(all[lane]))
+  }
+
+  claim range_list(0, n).count(lane => has_bit(lanes, lane)) == all[..min(n, all.size)].count(test)
+
+  if n > 0 { first_lanes_count_products(lanes, all, test, n - 1) }
+}
+
+fn Block.matching_lanes(self, filters: [Choice]) -> u64 {
+  claim every lane in 0..lane_count {
+    has_bit(result, lane) == (lane < @products.size and matches(@products[lane], filters))
+  }
+
+  @matching(filters).lanes()
+}
+
+// Returns the variants that match. All of the filters are applied before the layers are merged, or
+// one variant could supply the color and another the size.
+fn Block.matching(self, filters: [Choice]) -> Dense {
+  claim every layer: Int, lane: Int {
+    result.holds(layer, lane)
+      == (is_variant(@products, layer, lane)
+        and variant_matches(@products[lane].variants[layer], filters))
+  }
+
+  var matching = Dense.empty(@layer_count)
+  matching.add_all(@variants)
+  for at, facet in Facet.all {
+    invariant every layer: Int, lane: Int {
+      matching.holds(layer, lane)
+        == (is_variant(@products, layer, lane) and every done: Facet {
+          Int(done) >= at or passes(@products[lane].variants[layer], filters, done)
+        })
+    }
+
+    if products.restricts(filters, facet) { matching.intersect(@allowed_by(filters, facet)) }
+  }
+
+  matching
+}
+
+// Returns the variants that have any of one facet's filters.
+fn Block.allowed_by(self, filters: [Choice], facet: Facet) -> Dense {
+  claim every layer: Int, lane: Int {
+    result.holds(layer, lane)
+      == (is_variant(@products, layer, lane)
+        and has_one_of(@products[lane].variants[layer], filters, facet))
+  }
+
+  var allowed = Dense.empty(@layer_count)
+  for at, filter in filters {
+    invariant every layer: Int, lane: Int {
+      allowed.holds(layer, lane) == any done in filters[..at] {
+        done.facet == facet and is_listed(@variants_with, done, layer, lane)
+      }
+    }
+
+    if filter.facet == facet and @variants_with.get(filter) is some(set) { allowed.add_all(set) }
+  }
+
+  allowed
+}
+
+// ## Counts and results
 
 // For each of a facet's choices, adds to `gains` the products that selecting it would find, apart
 // from those that the facet's own filters already find.
@@ -66,26 +212,4 @@ fn cheapest_layer(product: Product, lane: Lane, matching: Dense) -> Size {
   }
 
   cheapest else panic("a product that matches has a variant that does")
-}
-
-// Returns the variants that match. All of the filters are applied before the layers are merged, or
-// one variant could supply the color and another the size.
-fn Block.matching(self, filters: [Choice]) -> Dense {
-  var matching = Dense.empty(@layer_count)
-  matching.add_all(@variants)
-  for facet in Facet.all {
-    if products.restricts(filters, facet) { matching.intersect(@allowed_by(filters, facet)) }
-  }
-
-  matching
-}
-
-// Returns the variants that have any of one facet's filters.
-fn Block.allowed_by(self, filters: [Choice], facet: Facet) -> Dense {
-  var allowed = Dense.empty(@layer_count)
-  for filter in filters {
-    if filter.facet == facet and @variants_with.get(filter) is some(set) { allowed.add_all(set) }
-  }
-
-  allowed
 }

@@ -1,22 +1,45 @@
 // Searches all of a catalog's products, a block at a time.
 import ./bit_sets { lane_count }
 import ./block { Block }
+import ./meaning { match_count }
 import ./products { Choice, Facet, Hit, Product }
 
 pub type Index { blocks: List<Block> }
 
+pub spec fn Index.products(self) -> [Product] { products_in(@blocks) }
+
+spec fn products_in(blocks: [Block]) -> [Product] { blocks.flat_map(block => block.products) }
+
 pub fn Index.new(take all: List<Product>) -> Index {
+  // No product is lost or repeated.
+  claim is_permutation(result.products(), old all)
+
   // A block has a layer for each variant of its largest product, so similar sizes go together.
   all.sort_by_int(product => product.variants.size)
 
   var blocks = List<Block>()
-  for chunk in all.chunks(lane_count) { blocks.push(Block(chunk)) }
+  for chunk in all.chunks(lane_count) {
+    invariant products_in(blocks) + _rest.remaining().flat_map(part => part) == all
+
+    blocks.push(Block(chunk))
+  }
 
   Index { blocks }
 }
 
 // Returns the number of products that match.
-pub fn Index.total(self, filters: [Choice]) -> Int { @blocks.sum(block => block.total(filters)) }
+pub fn Index.total(self, filters: [Choice]) -> Int {
+  claim result == match_count(@products(), filters)
+
+  var total = 0
+  for at, block in @blocks {
+    invariant total == match_count(products_in(@blocks[..at]), filters)
+
+    total += block.total(filters)
+  }
+
+  total
+}
 
 // Returns a hit for each product that matches, in no useful order.
 pub fn Index.hits(self, filters: [Choice]) -> List<Hit> {
