@@ -1,6 +1,6 @@
 // Up to 64 products, with a bit set of their variants for each choice that any of them has.
 import ./bit_sets { Dense, Lane, lane_count, Sparse }
-import ./meaning { has_one_of, match_count, matches, passes, variant_matches }
+import ./meaning { gain, has_one_of, match_count, matches, passes, variant_matches }
 import ./products { Choice, Facet, Hit, Product }
 
 pub type Block {
@@ -179,13 +179,65 @@ fn Block.allowed_by(self, filters: [Choice], facet: Facet) -> Dense {
 // For each of a facet's choices, adds to `gains` the products that selecting it would find, apart
 // from those that the facet's own filters already find.
 pub fn Block.add_gains(self, filters: [Choice], facet: Facet, edit gains: [Int]) {
-  found = if products.restricts(filters, facet) { @matching(filters).lanes() } else { 0 }
-  candidates = @matching(products.outside(filters, facet))
-  for choice, set in @variants_with {
-    if choice.facet == facet {
-      gains[choice.number] += (candidates.lanes_shared_with(set) & ~found).count_ones()
+  claim every choice: Choice {
+    if choice.facet == facet and choice.number < gains.size {
+      gains[choice.number] == (old gains)[choice.number] + gain(@products, filters, choice)
     }
   }
+
+  found = if products.restricts(filters, facet) { @matching_lanes(filters) } else { 0 }
+  candidates = @matching(products.outside(filters, facet))
+  prove every choice: Choice {
+    if choice.facet == facet and not @variants_with.has(choice) {
+      gain(@products, filters, choice) == 0
+    }
+  } by {
+    absent_choice_gains_nothing(self, filters, choice)
+  }
+
+  for choice, set in @variants_with {
+    invariant every any_choice: Choice {
+      if any_choice.facet == facet and any_choice.number < gains.size {
+        gains[any_choice.number]
+          == (old gains)[any_choice.number]
+            + if _rest.has(any_choice) { 0 } else { gain(@products, filters, any_choice) }
+      }
+    }
+
+    if choice.facet != facet { continue }
+    reached = candidates.lanes_shared_with(set)
+    gained = bit_sets.lanes_without(reached, found)
+    prove every layer: Int, lane: Int {
+      set.holds(layer, lane) == is_listed(@variants_with, choice, layer, lane)
+    }
+
+    prove every lane in 0..lane_count {
+      has_bit(reached, lane)
+        == (lane < @products.size and meaning.offers(@products[lane], filters, choice))
+    }
+
+    proof lanes_count_products(
+      gained,
+      @products,
+      product => meaning.is_gained(product, filters, choice),
+    )
+    proof meaning.gain_counts_new_products(@products, filters, choice)
+    gains[choice.number] += bit_sets.count_lanes(gained)
+  }
+}
+
+proof fn absent_choice_gains_nothing(block: Block, filters: [Choice], choice: Choice) {
+  require not block.variants_with.has(choice)
+  claim gain(block.products, filters, choice) == 0
+
+  prove every lane, product in block.products {
+    every layer, variant in product.variants { not variant.choices.has(choice) }
+  } by {
+    prove not has_choice(block.products, choice, layer, lane)
+  }
+
+  meaning.gain_counts_new_products(block.products, filters, choice)
+  count_range(block.products, product => meaning.is_gained(product, filters, choice))
 }
 
 // Returns a hit for each product that matches.

@@ -48,10 +48,27 @@ pub fn Index.hits(self, filters: [Choice]) -> List<Hit> {
 
 // Returns the total that selecting each of a facet's choices would give, by the choice's number.
 pub fn Index.counts(self, filters: [Choice], facet: Facet, choice_count: Size) -> List<Int> {
+  // **Counts.** The count beside a choice is the number of products that match once it's selected.
+  claim result.size == choice_count
+  claim every choice: Choice {
+    if choice.facet == facet and choice.number < choice_count {
+      result[choice.number] == match_count(@products(), filters + [choice])
+    }
+  }
+
   // A facet's first filter narrows the search, and a later one adds to what's been found.
   kept = if products.restricts(filters, facet) { @total(filters) } else { 0 }
   var counts = List.filled(choice_count, kept)
-  for block in @blocks { block.add_gains(filters, facet, edit counts) }
+  for at, block in @blocks {
+    invariant counts.size == choice_count
+    invariant every choice: Choice {
+      if choice.facet == facet and choice.number < choice_count {
+        counts[choice.number] == kept + meaning.gain(products_in(@blocks[..at]), filters, choice)
+      }
+    }
+
+    block.add_gains(filters, facet, edit counts)
+  }
 
   counts
 }

@@ -28,3 +28,75 @@ pub spec fn matches(product: Product, filters: [Choice]) -> Bool {
 pub spec fn match_count(all: [Product], filters: [Choice]) -> Int {
   all.count(product => matches(product, filters))
 }
+
+// ## What selecting a choice does
+
+// A facet's first filter narrows the search, and a later one adds to what's been found. This is the
+// number of products that a choice finds, apart from those that its facet's filters already do.
+pub spec fn gain(all: [Product], filters: [Choice], choice: Choice) -> Int {
+  match_count(all, filters + [choice])
+    - if has_filter_on(filters, choice.facet) { match_count(all, filters) } else { 0 }
+}
+
+pub spec fn other_filters(filters: [Choice], choice: Choice) -> [Choice] {
+  filters.filter(filter => filter.facet != choice.facet)
+}
+
+// One variant has the choice, and passes the other facets' filters.
+pub spec fn offers(product: Product, filters: [Choice], choice: Choice) -> Bool {
+  any variant in product.variants {
+    variant.choices.has(choice) and variant_matches(variant, other_filters(filters, choice))
+  }
+}
+
+pub spec fn is_gained(product: Product, filters: [Choice], choice: Choice) -> Bool {
+  offers(product, filters, choice)
+    and not (has_filter_on(filters, choice.facet) and matches(product, filters))
+}
+
+pub proof fn gain_counts_new_products(all: [Product], filters: [Choice], choice: Choice) {
+  claim gain(all, filters, choice) == all.count(product => is_gained(product, filters, choice))
+
+  if all.last() is some(last) {
+    gain_counts_new_products(all[..all.size - 1], filters, choice)
+    product_after_selecting(last, filters, choice)
+  }
+}
+
+proof fn product_after_selecting(product: Product, filters: [Choice], choice: Choice) {
+  claim matches(product, filters + [choice])
+    == (offers(product, filters, choice)
+      or (has_filter_on(filters, choice.facet) and matches(product, filters)))
+
+  prove every variant in product.variants {
+    variant_matches(variant, filters + [choice])
+      == ((variant.choices.has(choice) and variant_matches(variant, other_filters(filters, choice)))
+        or (has_filter_on(filters, choice.facet) and variant_matches(variant, filters)))
+  } by {
+    variant_after_selecting(variant, filters, choice)
+  }
+}
+
+proof fn variant_after_selecting(variant: Variant, filters: [Choice], choice: Choice) {
+  claim variant_matches(variant, filters + [choice])
+    == ((variant.choices.has(choice) and variant_matches(variant, other_filters(filters, choice)))
+      or (has_filter_on(filters, choice.facet) and variant_matches(variant, filters)))
+
+  prove every facet: Facet {
+    if facet != choice.facet {
+      passes(variant, filters + [choice], facet) == passes(variant, filters, facet)
+    }
+  }
+
+  prove every facet: Facet {
+    if facet != choice.facet {
+      passes(variant, other_filters(filters, choice), facet) == passes(variant, filters, facet)
+    }
+  }
+
+  prove passes(variant, other_filters(filters, choice), choice.facet)
+  prove passes(variant, filters + [choice], choice.facet)
+    == (variant.choices.has(choice) or has_one_of(variant, filters, choice.facet))
+  prove (has_filter_on(filters, choice.facet) and passes(variant, filters, choice.facet))
+    == has_one_of(variant, filters, choice.facet)
+}
