@@ -1,6 +1,8 @@
 // Up to 64 products, with a bit set of their variants for each choice that any of them has.
 import ./bit_sets { Dense, Lane, lane_count, Sparse }
-import ./meaning { gain, has_one_of, match_count, matches, passes, variant_matches }
+import ./meaning {
+  gain, has_one_of, is_cheapest_match, match_count, matches, passes, variant_matches,
+}
 import ./products { Choice, Facet, Hit, Product }
 
 pub type Block {
@@ -242,10 +244,18 @@ proof fn absent_choice_gains_nothing(block: Block, filters: [Choice], choice: Ch
 
 // Returns a hit for each product that matches.
 pub fn Block.hits(self, filters: [Choice]) -> List<Hit> {
+  claim result.map(hit => hit.product) == @products.filter(product => matches(product, filters))
+  claim every hit in result { is_cheapest_match(hit, filters) }
+
   matching = @matching(filters)
   lanes = matching.lanes()
   var hits = List<Hit>()
   for lane, product in @products {
+    invariant hits.map(hit => hit.product)
+      == @products[..lane].filter(done => matches(done, filters))
+    invariant every hit in hits { is_cheapest_match(hit, filters) }
+
+    prove has_bit(lanes, lane) == matches(product, filters)
     if not bit_sets.has_lane(lanes, lane) { continue }
     variant = product.variants[cheapest_layer(product, lane, matching)]
     hits.push(Hit { product, variant, rank: product.rank, price: variant.price })
@@ -256,8 +266,20 @@ pub fn Block.hits(self, filters: [Choice]) -> List<Hit> {
 
 // Of a product's matching variants, returns the position of the first with the lowest price.
 fn cheapest_layer(product: Product, lane: Lane, matching: Dense) -> Size {
+  claim result < product.variants.size and matching.holds(result, lane)
+  claim every layer, variant in product.variants {
+    if matching.holds(layer, lane) { product.variants[result].price <= variant.price }
+  }
+
   var cheapest: Size? = none
   for layer, variant in product.variants {
+    invariant if cheapest is some(best) { best < layer and matching.holds(best, lane) }
+    invariant every done in 0..layer {
+      if matching.holds(done, lane) {
+        cheapest is some(best) and product.variants[best].price <= product.variants[done].price
+      }
+    }
+
     if not matching.has(layer, lane) { continue }
     if cheapest is some(best) and product.variants[best].price <= variant.price { continue }
     cheapest = layer

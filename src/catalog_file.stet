@@ -30,6 +30,10 @@ fn is_rising(starts: [Cents]) -> Bool {
 
 // Returns the position of the band that a price is in.
 pub fn band_of(starts: BandStarts, price: Cents) -> Size {
+  claim result <= starts.size
+  claim result == 0 or starts[result - 1] <= price
+  claim result == starts.size or price < starts[result]
+
   starts.partition_point(start => start <= price)
 }
 

@@ -1,7 +1,7 @@
 // Searches all of a catalog's products, a block at a time.
 import ./bit_sets { lane_count }
 import ./block { Block }
-import ./meaning { match_count }
+import ./meaning { count_without, is_cheapest_match, match_count, matches }
 import ./products { Choice, Facet, Hit, Product }
 
 pub type Index { blocks: List<Block> }
@@ -43,7 +43,20 @@ pub fn Index.total(self, filters: [Choice]) -> Int {
 
 // Returns a hit for each product that matches, in no useful order.
 pub fn Index.hits(self, filters: [Choice]) -> List<Hit> {
-  @blocks.flat_map(block => block.hits(filters))
+  // **Results.** Each product that matches is listed once, so there are as many as the total says.
+  claim result.map(hit => hit.product) == @products().filter(product => matches(product, filters))
+  claim result.size == match_count(@products(), filters)
+  claim every hit in result { is_cheapest_match(hit, filters) }
+
+  var hits = List<Hit>()
+  for at, block in @blocks {
+    invariant hits.map(hit => hit.product)
+      == products_in(@blocks[..at]).filter(product => matches(product, filters))
+
+    hits.append(block.hits(filters))
+  }
+
+  hits
 }
 
 // Returns the total that selecting each of a facet's choices would give, by the choice's number.
@@ -78,13 +91,35 @@ pub data Removal { filter: Choice, total: Int }
 
 // If a search finds nothing, returns each filter whose removal alone would find something.
 pub fn Index.helpful_removals(self, filters: [Choice]) -> List<Removal> {
+  // **Suggestions.** Each one helps, by as much as it says, and none that would help is left out.
+  spec is_empty = match_count(@products(), filters) == 0
+  claim every removal in result {
+    is_empty
+      and filters.has(removal.filter)
+      and removal.total == count_without(@products(), filters, removal.filter)
+      and removal.total > 0
+  }
+
+  claim every filter in filters {
+    if is_empty and count_without(@products(), filters, filter) > 0 {
+      any removal in result { removal.filter == filter }
+    }
+  }
+
   if @total(filters) > 0 { return [] }
 
   var removals = List<Removal>()
-  for filter in filters {
+  for at, filter in filters {
+    invariant every done in filters[..at] {
+      if count_without(@products(), filters, done) > 0 {
+        any removal in removals { removal.filter == done }
+      }
+    }
+
     others = products.without(filters, filter)
 
     // Removing one of a facet's several filters only narrows the search.
+    proof meaning.removing_one_of_several_narrows(@products(), filters, filter)
     if products.restricts(others, filter.facet) { continue }
     total = @total(others)
     if total > 0 { removals.push(Removal { filter, total }) }

@@ -1,6 +1,6 @@
 // What it means to match, which the claims in other modules refer to. None of this is built, and it
 // knows nothing of bit sets.
-import ./products { Choice, Facet, Product, Variant }
+import ./products { Choice, Facet, Hit, Product, Variant }
 
 pub spec fn has_filter_on(filters: [Choice], facet: Facet) -> Bool {
   any filter in filters { filter.facet == facet }
@@ -27,6 +27,40 @@ pub spec fn matches(product: Product, filters: [Choice]) -> Bool {
 // A product counts once, however many of its variants match.
 pub spec fn match_count(all: [Product], filters: [Choice]) -> Int {
   all.count(product => matches(product, filters))
+}
+
+// The hit shows its product's cheapest matching variant, and will be sorted by that one's price.
+pub spec fn is_cheapest_match(hit: Hit, filters: [Choice]) -> Bool {
+  hit.product.variants.has(hit.variant)
+    and variant_matches(hit.variant, filters)
+    and hit.price == hit.variant.price
+    and hit.rank == hit.product.rank
+    and every other in hit.product.variants {
+      if variant_matches(other, filters) { hit.price <= other.price }
+    }
+}
+
+// ## What removing a filter does
+
+pub spec fn count_without(all: [Product], filters: [Choice], removed: Choice) -> Int {
+  match_count(all, filters.filter(filter => filter != removed))
+}
+
+pub proof fn removing_one_of_several_narrows(all: [Product], filters: [Choice], removed: Choice) {
+  spec rest = filters.filter(filter => filter != removed)
+  claim if has_filter_on(rest, removed.facet) {
+    count_without(all, filters, removed) <= match_count(all, filters)
+  }
+
+  if has_filter_on(rest, removed.facet) {
+    prove every variant: Variant, facet: Facet {
+      if passes(variant, rest, facet) { passes(variant, filters, facet) }
+    }
+
+    prove every product in all {
+      if matches(product, rest) { matches(product, filters) }
+    }
+  }
 }
 
 // ## What selecting a choice does

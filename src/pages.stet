@@ -6,8 +6,19 @@ pub type Order = name | price | price_desc
 pub type PageNumber = Int where it >= 1
 pub type PageSize = Int where 1 <= it <= 1000
 
+spec fn may_precede(a: Hit, b: Hit, order: Order) -> Bool {
+  match order {
+    :name => a.rank <= b.rank
+    :price => a.price < b.price or (a.price == b.price and a.rank <= b.rank)
+    :price_desc => a.price > b.price or (a.price == b.price and a.rank <= b.rank)
+  }
+}
+
 // Ties go by name. No two products have the same rank, so every request finds the same order.
 pub fn sort(edit hits: [Hit], order: Order) {
+  claim is_permutation(hits, old hits)
+  claim every i in 1..hits.size { may_precede(hits[i - 1], hits[i], order) }
+
   hits.sort_by_int(hit => hit.rank)
   match order {
     :name => {}
@@ -16,10 +27,17 @@ pub fn sort(edit hits: [Hit], order: Order) {
   }
 }
 
-pub fn page_count(hits: [Hit], size: PageSize) -> Int { hits.size.ceil_div(size) }
+pub fn page_count(hits: [Hit], size: PageSize) -> Int {
+  claim (result - 1) * size < hits.size <= result * size
+
+  hits.size.ceil_div(size)
+}
 
 // A page after the last is empty.
 pub fn page_of(hits: [Hit], number: PageNumber, size: PageSize) -> [Hit] {
+  // Each page begins where the one before it ends, and is full unless the results run out.
+  claim result == hits[min((number - 1) * size, hits.size)..min(number * size, hits.size)]
+
   if number > page_count(hits, size) { return hits[..0] }
   hits[(number - 1) * size..].first_items(size)
 }
