@@ -15,6 +15,9 @@ pub type Catalog {
 
 // The names of each facet's choices, numbered in the order that they were first seen.
 pub type Names { numbers: [Map<Text, u32>; 4] = [Map(), Map(), Map(), Map()] }
+  claim every table in @numbers {
+    every at in 0..table.size { table.value_at(at) == at }
+  }
 
 // The version depends only on the file's contents, so it's the same after a restart.
 pub fn version_of(source: [u8]) -> Text { codec.hex(sha256.sha256(source)[..8]) }
@@ -82,9 +85,13 @@ pub fn Names.find(self, facet: Facet, name: Str) -> Choice? {
 }
 
 pub fn Names.name_of(self, choice: Choice) -> Str {
+  claim @find(choice.facet, result) == choice
+
   @numbers[Int(choice.facet)].key_at(choice.number)
 }
 
 pub fn Names.choices_of(self, facet: Facet) -> List<Choice> {
+  claim every at, choice in result { choice.facet == facet and choice.number == at }
+
   List.filled_by(@numbers[Int(facet)].size, number => Choice { facet, number: u32(number) })
 }

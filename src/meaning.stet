@@ -134,3 +134,19 @@ proof fn variant_after_selecting(variant: Variant, filters: [Choice], choice: Ch
   prove (has_filter_on(filters, choice.facet) and passes(variant, filters, choice.facet))
     == has_one_of(variant, filters, choice.facet)
 }
+
+pub proof fn repeating_a_filter_changes_nothing(all: [Product], filters: [Choice], choice: Choice) {
+  claim if filters.has(choice) {
+    match_count(all, filters + [choice]) == match_count(all, filters)
+  }
+
+  if filters.has(choice) {
+    prove every variant: Variant, facet: Facet {
+      passes(variant, filters + [choice], facet) == passes(variant, filters, facet)
+    }
+
+    prove every product in all {
+      matches(product, filters + [choice]) == matches(product, filters)
+    }
+  }
+}

@@ -1,6 +1,7 @@
 // One client's search of one snapshot. Nothing here waits or is shared with another session.
 import json
 import ./catalog { Catalog }
+import ./meaning { match_count }
 import ./pages
 import ./products { Choice, Facet }
 import ./protocol {
@@ -15,10 +16,40 @@ pub fn Session.new(take catalog: Frozen<Catalog>) -> Session {
   Session { catalog, selection: Selection() }
 }
 
+// The number of products that match the session's filters.
+spec fn Session.found(self) -> Int { match_count(@catalog.index.products(), @selection.filters) }
+
+// Selecting the choice that this row names would find as many products as the row says.
+spec fn Session.is_exact(self, row: ChoiceCount) -> Bool {
+  @catalog.names.find(row.facet, row.value) is some(choice)
+    and row.count == match_count(@catalog.index.products(), @selection.filters + [choice])
+}
+
 pub fn Session.apply(edit self, change: Change) fails Refusal {
+  claim identical(@catalog, old @catalog)
+
+  // Whatever count was shown beside a choice is the number of products that adding it finds.
+  claim every row: ChoiceCount {
+    if succeeds
+        and change is :add(named)
+        and named.facet == row.facet
+        and named.value == row.value
+        and (old self).is_exact(row) {
+      @found() == row.count
+    }
+  }
+
   match change {
-    :add(choice) => @selection.add(@find(choice))
-    :remove(choice) => @selection.remove(@find(choice))
+    :add(named) => {
+      choice = @find(named)
+      proof meaning.repeating_a_filter_changes_nothing(
+        @catalog.index.products(),
+        @selection.filters,
+        choice,
+      )
+      @selection.add(choice)
+    }
+    :remove(named) => @selection.remove(@find(named))
     :clear => @selection.clear()
     :back => @selection.back()
     :save(name) => @selection.save(name)
@@ -37,6 +68,8 @@ pub fn Session.answer(self, query: Query) -> Text {
 }
 
 fn Session.status(self) -> Status {
+  claim result.total == @found()
+
   Status {
     snapshot: @catalog.version,
     total: @catalog.index.total(@selection.filters),
@@ -56,6 +89,9 @@ fn Session.suggestions(self) -> List<Suggestion> {
 }
 
 fn Session.counts(self, facets: [Facet]) -> Counts {
+  claim result.total == @found()
+  claim every row in result.choices { @is_exact(row) }
+
   Counts {
     total: @catalog.index.total(@selection.filters),
     choices: facets.flat_map(facet => @choice_counts(facet)),
@@ -63,6 +99,8 @@ fn Session.counts(self, facets: [Facet]) -> Counts {
 }
 
 fn Session.choice_counts(self, facet: Facet) -> List<ChoiceCount> {
+  claim every row in result { @is_exact(row) }
+
   choices = @catalog.names.choices_of(facet)
   counts = @catalog.index.counts(@selection.filters, facet, choices.size)
   choices.map(choice => ChoiceCount {
@@ -74,6 +112,8 @@ fn Session.choice_counts(self, facet: Facet) -> List<ChoiceCount> {
 }
 
 fn Session.page(self, request: PageRequest) -> Page {
+  claim result.total == @found()
+
   var hits = @catalog.index.hits(@selection.filters)
   pages.sort(edit hits, request.order)
   Page {
