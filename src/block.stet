@@ -1,4 +1,6 @@
 // Up to 64 products, with a bit set of their variants for each choice that any of them has.
+part proofs/block
+
 import ./bit_sets { Dense, Lane, lane_count, Sparse }
 import ./meaning {
   gain, has_one_of, is_cheapest_match, match_count, matches, passes, variant_matches,
@@ -41,10 +43,6 @@ pub fn Block.new(take products: List<Product>) -> Block {
   for layer in 0..layer_count {
     invariant every y: Int, x: Int {
       variants.holds(y, x) == (y < layer and is_variant(products, y, x))
-    }
-
-    invariant every choice: Choice, y: Int, x: Int {
-      is_listed(variants_with, choice, y, x) == (y < layer and has_choice(products, choice, y, x))
     }
 
     for lane, product in products {
@@ -97,28 +95,6 @@ pub fn Block.total(self, filters: [Choice]) -> Int {
   lanes = @matching_lanes(filters)
   proof lanes_count_products(lanes, @products, product => matches(product, filters))
   bit_sets.count_lanes(lanes)
-}
-
-proof fn lanes_count_products(lanes: u64, all: [Product], test: fn(Product) -> Bool) {
-  require all.size <= lane_count
-  require every lane in 0..lane_count {
-    has_bit(lanes, lane) == (lane < all.size and test(all[lane]))
-  }
-
-  claim range_list(0, lane_count).count(lane => has_bit(lanes, lane)) == all.count(test)
-
-  first_lanes_count_products(lanes, all, test, lane_count)
-}
-
-proof fn first_lanes_count_products(lanes: u64, all: [Product], test: fn(Product) -> Bool, n: Int) {
-  require 0 <= n
-  require every lane in 0..n {
-    has_bit(lanes, lane) == (lane < all.size and test(all[lane]))
-  }
-
-  claim range_list(0, n).count(lane => has_bit(lanes, lane)) == all[..min(n, all.size)].count(test)
-
-  if n > 0 { first_lanes_count_products(lanes, all, test, n - 1) }
 }
 
 fn Block.matching_lanes(self, filters: [Choice]) -> u64 {
@@ -226,20 +202,6 @@ pub fn Block.add_gains(self, filters: [Choice], facet: Facet, edit gains: [Int])
     proof meaning.gain_counts_new_products(@products, filters, choice)
     gains[choice.number] += bit_sets.count_lanes(gained)
   }
-}
-
-proof fn absent_choice_gains_nothing(block: Block, filters: [Choice], choice: Choice) {
-  require not block.variants_with.has(choice)
-  claim gain(block.products, filters, choice) == 0
-
-  prove every lane, product in block.products {
-    every layer, variant in product.variants { not variant.choices.has(choice) }
-  } by {
-    prove not has_choice(block.products, choice, layer, lane)
-  }
-
-  meaning.gain_counts_new_products(block.products, filters, choice)
-  count_range(block.products, product => meaning.is_gained(product, filters, choice))
 }
 
 // Returns a hit for each product that matches.

@@ -31,14 +31,7 @@ pub fn Index.new(take all: List<Product>) -> Index {
 pub fn Index.total(self, filters: [Choice]) -> Int {
   claim result == match_count(@products(), filters)
 
-  var total = 0
-  for at, block in @blocks {
-    invariant total == match_count(products_in(@blocks[..at]), filters)
-
-    total += block.total(filters)
-  }
-
-  total
+  @blocks.sum(block => block.total(filters))
 }
 
 // Returns a hit for each product that matches, in no useful order.
@@ -49,12 +42,7 @@ pub fn Index.hits(self, filters: [Choice]) -> List<Hit> {
   claim every hit in result { is_cheapest_match(hit, filters) }
 
   var hits = List<Hit>()
-  for at, block in @blocks {
-    invariant hits.map(hit => hit.product)
-      == products_in(@blocks[..at]).filter(product => matches(product, filters))
-
-    hits.append(block.hits(filters))
-  }
+  for block in @blocks { hits.append(block.hits(filters)) }
 
   hits
 }
@@ -73,7 +61,6 @@ pub fn Index.counts(self, filters: [Choice], facet: Facet, choice_count: Size) -
   kept = if products.restricts(filters, facet) { @total(filters) } else { 0 }
   var counts = List.filled(choice_count, kept)
   for at, block in @blocks {
-    invariant counts.size == choice_count
     invariant every choice: Choice {
       if choice.facet == facet and choice.number < choice_count {
         counts[choice.number] == kept + meaning.gain(products_in(@blocks[..at]), filters, choice)

@@ -1,5 +1,7 @@
 // What it means to match, which the claims in other modules refer to. None of this is built, and it
 // knows nothing of bit sets.
+part proofs/meaning
+
 import ./products { Choice, Facet, Hit, Product, Variant }
 
 pub spec fn has_filter_on(filters: [Choice], facet: Facet) -> Bool {
@@ -46,23 +48,6 @@ pub spec fn count_without(all: [Product], filters: [Choice], removed: Choice) ->
   match_count(all, filters.filter(filter => filter != removed))
 }
 
-pub proof fn removing_one_of_several_narrows(all: [Product], filters: [Choice], removed: Choice) {
-  spec rest = filters.filter(filter => filter != removed)
-  claim if has_filter_on(rest, removed.facet) {
-    count_without(all, filters, removed) <= match_count(all, filters)
-  }
-
-  if has_filter_on(rest, removed.facet) {
-    prove every variant: Variant, facet: Facet {
-      if passes(variant, rest, facet) { passes(variant, filters, facet) }
-    }
-
-    prove every product in all {
-      if matches(product, rest) { matches(product, filters) }
-    }
-  }
-}
-
 // ## What selecting a choice does
 
 // A facet's first filter narrows the search, and a later one adds to what's been found. This is the
@@ -86,67 +71,4 @@ pub spec fn offers(product: Product, filters: [Choice], choice: Choice) -> Bool 
 pub spec fn is_gained(product: Product, filters: [Choice], choice: Choice) -> Bool {
   offers(product, filters, choice)
     and not (has_filter_on(filters, choice.facet) and matches(product, filters))
-}
-
-pub proof fn gain_counts_new_products(all: [Product], filters: [Choice], choice: Choice) {
-  claim gain(all, filters, choice) == all.count(product => is_gained(product, filters, choice))
-
-  if all.last() is some(last) {
-    gain_counts_new_products(all[..all.size - 1], filters, choice)
-    product_after_selecting(last, filters, choice)
-  }
-}
-
-proof fn product_after_selecting(product: Product, filters: [Choice], choice: Choice) {
-  claim matches(product, filters + [choice])
-    == (offers(product, filters, choice)
-      or (has_filter_on(filters, choice.facet) and matches(product, filters)))
-
-  prove every variant in product.variants {
-    variant_matches(variant, filters + [choice])
-      == ((variant.choices.has(choice) and variant_matches(variant, other_filters(filters, choice)))
-        or (has_filter_on(filters, choice.facet) and variant_matches(variant, filters)))
-  } by {
-    variant_after_selecting(variant, filters, choice)
-  }
-}
-
-proof fn variant_after_selecting(variant: Variant, filters: [Choice], choice: Choice) {
-  claim variant_matches(variant, filters + [choice])
-    == ((variant.choices.has(choice) and variant_matches(variant, other_filters(filters, choice)))
-      or (has_filter_on(filters, choice.facet) and variant_matches(variant, filters)))
-
-  prove every facet: Facet {
-    if facet != choice.facet {
-      passes(variant, filters + [choice], facet) == passes(variant, filters, facet)
-    }
-  }
-
-  prove every facet: Facet {
-    if facet != choice.facet {
-      passes(variant, other_filters(filters, choice), facet) == passes(variant, filters, facet)
-    }
-  }
-
-  prove passes(variant, other_filters(filters, choice), choice.facet)
-  prove passes(variant, filters + [choice], choice.facet)
-    == (variant.choices.has(choice) or has_one_of(variant, filters, choice.facet))
-  prove (has_filter_on(filters, choice.facet) and passes(variant, filters, choice.facet))
-    == has_one_of(variant, filters, choice.facet)
-}
-
-pub proof fn repeating_a_filter_changes_nothing(all: [Product], filters: [Choice], choice: Choice) {
-  claim if filters.has(choice) {
-    match_count(all, filters + [choice]) == match_count(all, filters)
-  }
-
-  if filters.has(choice) {
-    prove every variant: Variant, facet: Facet {
-      passes(variant, filters + [choice], facet) == passes(variant, filters, facet)
-    }
-
-    prove every product in all {
-      matches(product, filters + [choice]) == matches(product, filters)
-    }
-  }
 }
