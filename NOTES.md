@@ -13,3 +13,18 @@
 5. Paging shows me each matching product exactly once, in the order that I asked for.
 6. Stepping back, or restoring a saved selection, gives me exactly the filters that I had.
 7. The catalog that I opened never changes under me, and no other session changes my results.
+
+## Other rules
+- A product with no variants is accepted, and never matches.
+- A variant with no color, or no size, matches only while that facet has no filter.
+- A file is refused if it has an unknown field, or two products with the same id. SKUs aren't checked for repeats.
+- A category, a color or a size is 1 to 500 bytes, with no ASCII control characters and no space at either end. It's compared exactly, so `Red` and `red` are two choices. Only a command's first word ignores case.
+- `COUNTS` lists choices in the order that the file first mentions them, and price bands from the lowest. It includes those whose count is 0.
+- A selected choice's count is the current total, since adding it again changes nothing.
+- Names are sorted by their lower-case form's code points, and then by id. Equal prices go by name, in both directions. Of a product's equally cheap variants, the file's first is shown.
+- A page after the last is empty, and isn't an error.
+- `try_removing` puts the removal that finds the most first. It's empty if no single removal helps.
+- A request that leaves the filters as they were isn't a step for `BACK`. `CLEAR` and `RESTORE` can be undone, but `SAVE` and `FORGET` can't.
+- Saving under a name that's in use replaces that selection.
+- A snapshot's name is a hash of the file, and reloading the same contents makes no new snapshot.
+- A blank line is an `unknown_command`.
