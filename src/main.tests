@@ -38,6 +38,29 @@ test "a client opens the catalog before it searches, and opening it again starts
   })
 }
 
+test "opening the same snapshot again drops the history and the saved selections" {
+  with_server(() => {
+    opened = send("a", "OPEN")
+    for request in ["ADD color red", "SAVE reds", "ADD size L"] { _ = send("a", request) }
+
+    expect send("a", "OPEN") == opened
+    expect send("a", "BACK") == `{"error":"no_earlier_step"}`
+    expect send("a", "RESTORE reds") == `{"error":"not_saved"}`
+  })
+}
+
+test "a session can't reach another's history or saved selections" {
+  with_server(() => {
+    for request in ["OPEN", "ADD color red", "SAVE reds"] { _ = send("a", request) }
+
+    _ = send("b", "OPEN")
+    expect send("b", "BACK") == `{"error":"no_earlier_step"}`
+    expect send("b", "RESTORE reds") == `{"error":"not_saved"}`
+    expect total("b", "SAVE reds") == 4
+    expect total("a", "RESTORE reds") == 2
+  })
+}
+
 test "sessions that search at once don't affect each other" {
   with_server(() => {
     totals = simulate(only: [], () => tasks.map(["red", "black"], color => {
@@ -61,6 +84,43 @@ test "bad arguments leave the connection open, and a line that isn't a command c
 test "a line that's too long is refused" {
   with_server(() => {
     expect send("a", "x".repeat(2000)) == `{"error":"line_too_long"}`
+  })
+}
+
+test "a line may have 1,024 bytes, and one more closes the connection" {
+  with_server(() => {
+    ending = each("\n", "\r\n")
+    longest = write_bytes("a", "OPEN".pad_end(1024) + ending, 1s)
+    expect json.parse(longest.bytes()).at("total").int() == 4
+    expect not longest.is_closed()
+
+    refused = write_bytes("a", "OPEN".pad_end(1025) + ending, 1s)
+    expect refused.bytes().utf8_lossy().lines() == [`{"error":"line_too_long"}`]
+    expect refused.is_closed()
+  })
+}
+
+fn is_closed(connection: Str) -> Bool { write_bytes(connection, "", 1s).is_closed() }
+
+test "a client may be silent for 30 minutes after its last request, and no longer" {
+  with_server(() => {
+    _ = send("a", "OPEN")
+    wait(30m - 10s)
+    expect total("a", "ADD color red") == 2
+
+    wait(30m - 10s)
+    expect not is_closed("a")
+    wait(20s)
+    expect is_closed("a")
+  })
+}
+
+test "a request has 30 seconds to arrive, however it trickles in" {
+  with_server(() => {
+    _ = send("a", "OPEN")
+    for letter in ["S", "T", "A"] { expect not write_bytes("a", letter, 9s).is_closed() }
+
+    expect write_bytes("a", "T", 5s).is_closed()
   })
 }
 
@@ -157,5 +217,17 @@ test "a session expires once its snapshot isn't one of the newest, and can start
     expect send("a", "TUS") == `{"error":"expired"}`
     expect total("a", "OPEN") == 4
     expect total("a", "ADD color red") == 3
+  })
+}
+
+test "the newest 8 snapshots are kept, unless the operator says otherwise" {
+  settings: [Str] = ["--listen", "127.0.0.1:8090", "--catalog", "catalog.json"]
+  scenarios.run(main, settings: settings, files: [("catalog.json", shop)], () => {
+    _ = send("a", "OPEN")
+    for edition in 1..8 { publish(red_boots(edition)) }
+    expect total("a", "ADD color red") == 2
+
+    publish(red_boots(8))
+    expect send("a", "STATUS") == `{"error":"expired"}`
   })
 }
