@@ -1,0 +1,126 @@
+#!/usr/bin/env python3
+"""Runs the built server with little memory, which a simulated one can't run out of.
+
+PROGRAM is the server's path, and PORT is a free port.
+"""
+import json
+import os
+import signal
+import socket
+import subprocess
+import time
+from contextlib import contextmanager
+
+PORT = int(os.environ["PORT"])
+
+
+def write_catalog(product_count):
+    """Once it's loaded, a product takes a little over 1 KB."""
+    products = [
+        {"id": f"p{n}", "name": f"Item {n}", "category": f"category {n % 7}", "variants": [
+            {"sku": f"p{n}-{at}", "color": f"color {at}", "size": "M", "price": n} for at in range(5)]}
+        for n in range(product_count)]
+    with open("catalog.new", "w") as file:
+        file.write(json.dumps({"price_bands": [1000], "products": products}))
+    os.replace("catalog.new", "catalog.json")
+
+
+def read_log():
+    with open("server.log") as log:
+        return log.read()
+
+
+def wait_until(condition, what):
+    deadline = time.monotonic() + 60
+    while not condition():
+        assert time.monotonic() < deadline, f"gave up waiting until {what}. The log:\n{read_log()}"
+        time.sleep(0.05)
+
+
+@contextmanager
+def running_server(memory, *flags):
+    """Gives a function that replaces the catalog, and has the server reload it."""
+    def publish(product_count):
+        write_catalog(product_count)
+        server.send_signal(signal.SIGHUP)
+
+    write_catalog(10)
+    command = [os.environ["PROGRAM"], "--listen", f"127.0.0.1:{PORT}", "--catalog", "catalog.json"]
+    with open("server.log", "w") as log:
+        server = subprocess.Popen(
+            [*command, *flags], env={**os.environ, "STET_MEMORY": memory},
+            stdout=subprocess.PIPE, stderr=log)
+    try:
+        assert server.stdout.readline().startswith(b"listening"), read_log()
+        yield publish
+        server.terminate()
+        assert server.wait(20) == 0, read_log()
+    finally:
+        server.kill()
+        server.wait()
+
+
+class Client:
+    def __init__(self):
+        with socket.create_connection(("127.0.0.1", PORT), timeout=60) as connection:
+            self.stream = connection.makefile("rwb")
+
+    def ask(self, line):
+        self.stream.write(line.encode() + b"\n")
+        self.stream.flush()
+        return json.loads(self.stream.readline())
+
+
+def check_full_server():
+    # Connections may take half of the memory, and each is allowed 512 KB.
+    with running_server("16M"):
+        clients = []
+        for _ in range(16):
+            clients.append(Client())
+            assert clients[-1].ask("OPEN")["total"] == 10
+
+        refused = Client()
+        assert refused.ask("OPEN") == {"error": "server_full"}
+        assert refused.stream.read() == b""
+
+        # Nobody lost their place to the newcomer, and a place that's given up can be taken.
+        assert all(client.ask("ADD category category 0")["total"] == 2 for client in clients)
+        clients.pop().stream.close()
+        wait_until(lambda: Client().ask("OPEN").get("total") == 10, "a new client is let in")
+
+
+def check_reload_out_of_memory():
+    with running_server("64M") as publish:
+        client = Client()
+        opened = client.ask("OPEN")
+        client.ask("ADD category category 0")
+        panel = client.ask("COUNTS")
+
+        publish(60_000)  # The file fits in memory, and what's built from it doesn't.
+        wait_until(lambda: "loading stopped" in read_log(), "the reload is given up")
+        assert client.ask("COUNTS") == panel
+        assert Client().ask("OPEN") == opened
+
+        publish(20)
+        wait_until(lambda: client.ask("OPEN")["total"] == 20, "a smaller file is loaded")
+
+
+def check_silent_clients():
+    # These snapshots come to about three times the limit, so the later ones only load if the
+    # silent clients have let go of the earlier ones.
+    with running_server("64M", "--keep-snapshots", "1") as publish:
+        clients = []
+        for product_count in range(5000, 5030):
+            publish(product_count)
+            client = Client()
+            wait_until(lambda: client.ask("OPEN").get("total") == product_count, "a reload ends")
+            clients.append(client)
+
+        assert "loading stopped" not in read_log(), read_log()
+        assert all(client.ask("STATUS") == {"error": "expired"} for client in clients[:-1])
+
+
+if __name__ == "__main__":
+    check_full_server()
+    check_reload_out_of_memory()
+    check_silent_clients()
