@@ -1,10 +1,12 @@
 // These tests run the real main on a simulated network, disk and clock.
 import json
+import random
 import tasks
 import server/scenarios {
   checkpoint, reload_config, remove_file, send_sigterm, start, wait, write_bytes, write_file,
 }
 import ./catalog
+import ./plain_server
 import ./samples { shop }
 
 with scenarios
@@ -229,5 +231,41 @@ test "the newest 8 snapshots are kept, unless the operator says otherwise" {
 
     publish(red_boots(8))
     expect send("a", "STATUS") == `{"error":"expired"}`
+  })
+}
+
+// ## Against a plain server
+
+// A session of the plain server, and which of the files it opened.
+data PlainClient { edition: Int, session: plain_server.Session }
+
+test "two clients get the plain server's replies, while the file changes" (seed: u64) {
+  var rng = random.new(seed)
+  with_server(() => {
+    var clients: List<PlainClient?> = [none, none], edition = 0, source: Text = shop
+    for _ in 0..5 {
+      newest = plain_server.random_shop(edit rng)
+      if json.encode(newest) != source { edition += 1 }
+      source = json.encode(newest)
+      publish(source)
+
+      for _ in 0..40 {
+        who = rng.below(2)
+        request = if clients[who] is none { :open } else { plain_server.random_request(edit rng) }
+        if request is :open {
+          session = plain_server.Session { shop: newest, snapshot: catalog.version_of(source) }
+          clients[who] = PlainClient { edition, session }
+        }
+
+        edit client = clients[who] else panic("each client begins with OPEN")
+        expected = if edition - client.edition >= 3 {
+          plain_server.refusal("expired")
+        } else {
+          client.session.reply(request)
+        }
+
+        expect (request.line(), send("client-{who}", request.line())) == (request.line(), expected)
+      }
+    }
   })
 }

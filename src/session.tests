@@ -87,6 +87,42 @@ test "when nothing matches, the removals that would help are named, best first" 
     == `[{"facet":"size","value":"L","total":1}]`
 }
 
+// Opens a catalog that has a product for each name and category, with that one variant.
+fn open_products(products: [(Str, Str, Str)]) -> Session {
+  entries = products.map(((name, category, variant)) => """
+    \{"id": "{name}", "name": "{name}", "category": "{category}",
+     "variants": [\{"sku": "{name}", {variant}}]}
+    """)
+  Session(
+    Frozen.of(catalog.parse(`{"price_bands": [10], "products": [` + entries.join(",") + "]}"))
+  )
+}
+
+test "a removal is named in all four facets, if each one helps" {
+  var session = open_products([
+    ("hat", "hats", `"color": "red", "size": "L", "price": 1`),
+    ("colorless", "tops", `"size": "L", "price": 1`),
+    ("sizeless", "tops", `"color": "red", "price": 1`),
+    ("dear", "tops", `"color": "red", "size": "L", "price": 10`),
+  ])
+  for line in ["ADD size L", "ADD price 0-9", "ADD color red"] { _ = session.send(line) }
+
+  named = json.decode<Status>(session.send("ADD category tops")).try_removing
+  expect named.map(row => "{row.value} {row.total}") == ["L 1", "0-9 1", "red 1", "tops 1"]
+}
+
+test "a variant with only a size, or only a color, is found by the one that it has" {
+  var session = open_products([
+    ("colorless", "tops", `"size": "L", "price": 1`),
+    ("sizeless", "tops", `"color": "red", "price": 1`),
+  ])
+  expect session.panel("COUNTS") == ["tops 2", "red 1", "L 1", "0-9 2", "10+ 0"]
+
+  _ = session.send("ADD size L")
+  expect session.listed("PAGE name 1") == ["colorless 1"]
+  expect session.ask("ADD color red", "total") == "0"
+}
+
 test "nothing is named when no single removal would help" {
   var session = open_shop()
   for line in ["ADD color black", "ADD size S", "ADD category home"] { _ = session.send(line) }
@@ -115,6 +151,13 @@ test "a product's price is that of its cheapest variant that matches" {
   expect session.listed("PAGE price 1") == ["hoodie-b-l 4000", "tee-b-l 4500"]
   _ = session.send("ADD color red")
   expect session.listed("PAGE price 1") == ["hoodie-r-l 5000"]
+}
+
+test "case is ignored in every alphabet" {
+  names = ["Яб", "Éb", "z", "éa", "яа"]
+  var session = open_products(names.map(name => (name, "tops", `"price": 1`)))
+  expect session.listed("PAGE {each("name", "price", "price_desc")} 1")
+    == ["z 1", "éa 1", "Éb 1", "яа 1", "Яб 1"]
 }
 
 test "products with the same name are in order of id" {

@@ -1,0 +1,252 @@
+// A slow, plain server, written from README.md and NOTES.md, and random shops and requests to
+// compare the real one on. It works on the file's own words, and shares no code with the real one.
+import json { Json }
+import random { Rng }
+
+data Variant { sku: Text, price: Int, color: Text?, size: Text? }
+data Product { id: Text, name: Text, category: Text, variants: List<Variant> }
+pub data Shop { price_bands: List<Int>, products: List<Product> }
+pub Shop is Json
+
+data Filter { facet: Text, value: Text }
+
+pub type Request =
+  | open
+  | add(Filter)
+  | remove(Filter)
+  | clear
+  | back
+  | save(Text)
+  | restore(Text)
+  | forget(Text)
+  | counts(facet: Text?)
+  | page(order: Text, number: Int, size: Int)
+
+pub fn Request.line(self) -> Text {
+  match self {
+    :open => "OPEN"
+    :add(filter) => "ADD {filter.facet} {filter.value}"
+    :remove(filter) => "REMOVE {filter.facet} {filter.value}"
+    :clear => "CLEAR"
+    :back => "BACK"
+    :save(name) => "SAVE {name}"
+    :restore(name) => "RESTORE {name}"
+    :forget(name) => "FORGET {name}"
+    :counts(facet) => "COUNTS {facet else ""}"
+    :page(order, number, size) => "PAGE {order} {number} {size}"
+  }
+}
+
+// ## Random shops and requests
+
+const facets: List<Text> = ["category", "color", "size", "price"]
+const bands: List<Text> = ["0-2", "3-5", "6+"]
+
+// The facets share these, so a value that's looked up in the wrong one would be found.
+const labels: List<Text> = ["red", "Red", "é \"x\""]
+
+// The names in each row have the same lower case, and the rows are in order.
+const name_rows: List<List<Text>> = [
+  [""],
+  ["_"],
+  ["a", "A"],
+  ["a b"],
+  ["ab", "AB"],
+  ["Z"],
+  ["éa", "Éa"],
+  ["éb", "Éb"],
+  ["я", "Я"],
+]
+
+fn pick(edit rng: Rng, texts: [Text]) -> Text { texts[rng.below(texts.size)] }
+
+fn label_or_none(edit rng: Rng) -> Text? {
+  if rng.below(4) == 0 { none } else { pick(edit rng, labels) }
+}
+
+// In a small shop many searches find nothing, and a large one takes more than one block.
+pub fn random_shop(edit rng: Rng) -> Shop {
+  var products = List<Product>()
+  for number in 0..rng.below(if rng.below(4) == 0 { 140 } else { 12 }) {
+    var variants = List<Variant>()
+    for at in 0..rng.below(4) {
+      variants.push(Variant {
+        sku: "{number}-{at}",
+        price: rng.below(9),
+        color: label_or_none(edit rng),
+        size: label_or_none(edit rng),
+      })
+    }
+
+    row = name_rows[rng.below(name_rows.size)]
+    products.push(Product {
+      id: "{pick(edit rng, ["p", "P", "q"])}{number}",
+      name: pick(edit rng, row),
+      category: pick(edit rng, labels),
+      variants,
+    })
+  }
+
+  rng.shuffle(edit products)
+  Shop { price_bands: [3, 6], products }
+}
+
+pub fn random_request(edit rng: Rng) -> Request {
+  facet = pick(edit rng, facets)
+  filter = Filter { facet, value: pick(edit rng, if facet == "price" { bands } else { labels }) }
+  name = pick(edit rng, ["mine", "Mine"])
+  match rng.below(24) {
+    0 => :open
+    1..=7 => :add(filter)
+    8..=10 => :remove(filter)
+    11 => :clear
+    12..=13 => :back
+    14..=15 => :save(name)
+    16..=17 => :restore(name)
+    18 => :forget(name)
+    19 => :counts(none)
+    20 => :counts(facet)
+    else =>
+      :page(pick(edit rng, ["name", "price", "price_desc"]), 1 + rng.below(3), 1 << rng.below(7))
+  }
+}
+
+// ## Searching
+
+fn value_of(product: Product, variant: Variant, facet: Str) -> Text? {
+  match facet {
+    "category" => product.category
+    "color" => variant.color
+    "size" => variant.size
+    else => bands[variant.price / 3]
+  }
+}
+
+fn Shop.values_of(self, facet: Str) -> List<Text> {
+  if facet == "price" { return bands }
+
+  var values = List<Text>()
+  for product in @products {
+    if facet == "category" { values.push_unique(product.category) }
+    for variant in product.variants {
+      if value_of(product, variant, facet) is some(value) { values.push_unique(value) }
+    }
+  }
+
+  values
+}
+
+data Listing { id: Text, name: Text, sku: Text, price: Int }
+
+fn Shop.search(self, filters: [Filter]) -> List<Listing> {
+  @products.filter_map(product => {
+    matching = product.variants.filter(variant => filters.all(filter => {
+      value_of(product, variant, filter.facet) is some(value)
+        and filters.has(Filter { facet: filter.facet, value })
+    }))
+
+    cheapest = try matching.sorted_by(variant => variant.price).first()
+    Listing { id: product.id, name: product.name, sku: cheapest.sku, price: cheapest.price }
+  })
+}
+
+// ## Sessions
+
+data Suggestion { facet: Text, value: Text, total: Int }
+
+data Status is Json {
+  snapshot: Text,
+  total: Int,
+  filters: List<Filter>,
+  try_removing: List<Suggestion>,
+}
+
+data Row { facet: Text, value: Text, count: Int, selected: Bool }
+data Counts is Json { total: Int, choices: List<Row> }
+data Page is Json { total: Int, page: Int, pages: Int, products: List<Listing> }
+
+// The limits on filters, steps and saved selections are left to selection.tests.
+pub data Session {
+  shop: Shop,
+  snapshot: Text,
+  filters: List<Filter> = [],
+  earlier: List<List<Filter>> = [],
+  saved: Map<Text, List<Filter>> = Map(),
+}
+
+pub fn refusal(code: Str) -> Text { `{"error":"` + code + `"}` }
+
+// The caller makes a new Session for OPEN.
+pub fn Session.reply(edit self, request: Request) -> Text {
+  match request {
+    :open => {}
+    :add(filter) | :remove(filter) if not @shop.values_of(filter.facet).has(filter.value) =>
+      return refusal("no_such_choice")
+    :add(filter) => if not @filters.has(filter) { @select(@filters + [filter]) }
+    :remove(filter) if not @filters.has(filter) => return refusal("not_selected")
+    :remove(filter) => @select(@filters.filter(other => other != filter))
+    :clear => @select([])
+    :back => @filters = @earlier.pop() else return refusal("no_earlier_step")
+    :save(name) => @saved[name] = @filters
+    :restore(name) => @select(@saved.get(name) else return refusal("not_saved"))
+    :forget(name) => if @saved.swap_remove(name) is none { return refusal("not_saved") }
+    :counts(facet) => return json.encode(@counts(if facet is some(one) { [one] } else { facets }))
+    :page(order, number, size) => return json.encode(@page(order, number, size))
+  }
+
+  json.encode(@status())
+}
+
+fn Session.select(edit self, take filters: List<Filter>) {
+  if filters != @filters { @earlier.push(@filters) }
+  @filters = filters
+}
+
+fn Session.status(self) -> Status {
+  total = @shop.search(@filters).size
+  tried = @filters.map(filter => Suggestion {
+    facet: filter.facet,
+    value: filter.value,
+    total: @shop.search(@filters.filter(other => other != filter)).size,
+  })
+
+  try_removing = tried.filter(row => total == 0 and row.total > 0).sorted_by(row => -row.total)
+  Status { snapshot: @snapshot, total, filters: @filters, try_removing }
+}
+
+fn Session.counts(self, asked: [Text]) -> Counts {
+  choices = asked.flat_map(facet => @shop.values_of(facet).map(value => {
+    filter = Filter { facet, value }
+    Row {
+      facet,
+      value,
+      count: @shop.search(@filters + [filter]).size,
+      selected: @filters.has(filter),
+    }
+  }))
+
+  Counts { total: @shop.search(@filters).size, choices }
+}
+
+fn Session.page(self, order: Str, number: Int, size: Int) -> Page {
+  sign = match order {
+    "name" => 0
+    "price" => 1
+    else => -1
+  }
+
+  found = @shop.search(@filters).sorted_by(listing => {
+    row = name_rows.find_where(names => names.has(listing.name)) else panic("an unknown name")
+    (sign * listing.price, row, listing.id[..])
+  })
+
+  var pages = List<List<Listing>>()
+  for page in found.chunks(size) { pages.push(page) }
+
+  Page {
+    total: found.size,
+    page: number,
+    pages: pages.size,
+    products: pages.get(number - 1) else [],
+  }
+}
