@@ -5,6 +5,7 @@ import sha256
 import unicode
 import ./catalog_file { BandStarts, CatalogFile, ProductEntry }
 import ./index { Index }
+import ./names { Names }
 import ./products { Choice, Facet, Product, Variant }
 
 pub type Catalog {
@@ -13,12 +14,6 @@ pub type Catalog {
   pub readonly index: Index,
 }
 
-// The names of each facet's choices, numbered in the order that they were first seen.
-pub type Names { numbers: [Map<Text, u32>; 4] = [Map(), Map(), Map(), Map()] }
-  claim every table in @numbers {
-    every at in 0..table.size { table.value_at(at) == at }
-  }
-
 // The version depends only on the file's contents, so it's the same after a restart.
 pub fn version_of(source: [u8]) -> Text { codec.hex(sha256.sha256(source)[..8]) }
 
@@ -26,8 +21,7 @@ pub fn parse(source: [u8]) -> Catalog fails json.Error {
   file = json.decode_strict<CatalogFile>(source)
   check_ids(file.products)
 
-  var names = Names {}, products = List<Product>()
-  for band in catalog_file.band_names(file.price_bands) { _ = names.add(:price, band) }
+  var names = Names(catalog_file.band_names(file.price_bands)), products = List<Product>()
   ranks = ranks_by_name(file.products)
   for at, entry in file.products {
     products.push(to_product(entry, ranks[at], file.price_bands, edit names))
@@ -71,27 +65,4 @@ fn to_product(entry: ProductEntry, rank: Int, bands: BandStarts, edit names: Nam
   }
 
   Product { id: entry.id, name: entry.name, rank, variants }
-}
-
-// Returns the choice that has this name, which is added if it's new.
-fn Names.add(edit self, facet: Facet, name: Str) -> Choice {
-  edit numbers = @numbers[Int(facet)]
-  next = u32(numbers.size)
-  Choice { facet, number: numbers.get_or_insert(name, next) }
-}
-
-pub fn Names.find(self, facet: Facet, name: Str) -> Choice? {
-  Choice { facet, number: try @numbers[Int(facet)].get(name) }
-}
-
-pub fn Names.name_of(self, choice: Choice) -> Str {
-  claim @find(choice.facet, result) == choice
-
-  @numbers[Int(choice.facet)].key_at(choice.number)
-}
-
-pub fn Names.choices_of(self, facet: Facet) -> List<Choice> {
-  claim every at, choice in result { choice.facet == facet and choice.number == at }
-
-  List.filled_by(@numbers[Int(facet)].size, number => Choice { facet, number: u32(number) })
 }

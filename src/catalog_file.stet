@@ -1,4 +1,6 @@
 // The catalog as the operator writes it. README.md has an example.
+part proofs/catalog_file
+
 import json { Json }
 import ./products { Cents }
 
@@ -28,17 +30,39 @@ fn is_rising(starts: [Cents]) -> Bool {
   not starts.has(0) and every i in 1..starts.size { starts[i - 1] < starts[i] }
 }
 
+// ## Price bands
+
+spec fn is_in_band(starts: [Cents], band: Int, price: Cents) -> Bool {
+  0 <= band <= starts.size
+    and (band == 0 or starts[band - 1] <= price)
+    and (band == starts.size or price < starts[band])
+}
+
+// A band's name is its lowest and highest price, as in 2000-4999, and the last is like 5000+.
+pub spec fn band_name(starts: [Cents], band: Int) -> [u8] {
+  opaque
+  signed_decimal(starts.get(band - 1) else 0)
+    + if starts.get(band) is some(next) { "-" + signed_decimal(next - 1) } else { "+" }
+}
+
 // Returns the position of the band that a price is in.
 pub fn band_of(starts: BandStarts, price: Cents) -> Size {
-  claim result <= starts.size
-  claim result == 0 or starts[result - 1] <= price
-  claim result == starts.size or price < starts[result]
+  claim is_in_band(starts, result, price)
+  claim result == starts.count(start => start <= price)
 
   starts.partition_point(start => start <= price)
 }
 
 // Returns a name for each band, which gives its lowest and highest price.
 pub fn band_names(starts: BandStarts) -> List<Text> {
+  claim result.size == starts.size + 1
+  claim every band, name in result { name == band_name(starts, band) }
+  claim every band in 0..result.size {
+    every lower in 0..band { result[lower] != result[band] }
+  } by {
+    band_names_differ(starts, lower, band)
+  }
+
   List.filled_by(starts.size + 1, band => {
     lowest = if band == 0 { 0 } else { starts[band - 1] }
     if starts.get(band) is some(next) { "{lowest}-{next - 1}" } else { "{lowest}+" }
