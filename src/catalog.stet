@@ -1,33 +1,102 @@
 // One snapshot of the catalog, which never changes once it's been read.
+part proofs/catalog
+
 import codec
 import json
 import sha256
 import unicode
-import ./catalog_file { BandStarts, CatalogFile, ProductEntry }
+import ./catalog_file { BandStarts, CatalogFile, has_value, ProductEntry, VariantEntry }
 import ./index { Index }
-import ./names { Names }
-import ./products { Choice, Facet, Product, Variant }
+import ./meaning { match_count }
+import ./names { NamedChoice, Names }
+import ./products { Cents, Choice, Facet, Product, Variant }
 
 pub type Catalog {
   pub readonly version: Text,
   pub readonly names: Names,
   pub readonly index: Index,
+  pub readonly file: ProofOnly<CatalogFile>,
+  in_file_order: ProofOnly<List<Product>>,
+}
+  // **Loading.** The index has each of the file's products once, just as the file describes it.
+  claim is_permutation(@index.products(), @in_file_order)
+  claim @in_file_order.size == @file.products.size and every at, product in @in_file_order {
+    is_loaded_product(product, @file.products[at], @file.price_bands, @names)
+  }
+
+spec fn is_loaded_product(
+  product: Product,
+  entry: ProductEntry,
+  bands: [Cents],
+  names: Names,
+) -> Bool {
+  product.id == entry.id
+    and product.name == entry.name
+    and product.variants.size == entry.variants.size
+    and every at, variant in product.variants {
+      is_loaded_variant(variant, entry, entry.variants[at], bands, names)
+    }
+}
+
+// A variant's choices are its own category, color, size and band, with none added or left out.
+spec fn is_loaded_variant(
+  variant: Variant,
+  product: ProductEntry,
+  entry: VariantEntry,
+  bands: [Cents],
+  names: Names,
+) -> Bool {
+  variant.sku == entry.sku
+    and variant.price == entry.price
+    and (every choice in variant.choices {
+      any value: Text {
+        names.calls(choice, value) and has_value(product, entry, bands, choice.facet, value)
+      }
+    })
+    and every facet: Facet, value: Text {
+      if has_value(product, entry, bands, facet, value) {
+        any choice in variant.choices { choice.facet == facet and names.calls(choice, value) }
+      }
+    }
+}
+
+// A search of the index counts what a search of the file would.
+pub proof fn Catalog.counts_as_the_file_does(self, filters: [Choice], named: [NamedChoice]) {
+  require @names.calls_all(filters, named)
+  claim match_count(@index.products(), filters) == @file.match_count(named)
+
+  first_products_count_alike(self, filters, named, @in_file_order.size)
 }
 
 // The version depends only on the file's contents, so it's the same after a restart.
 pub fn version_of(source: [u8]) -> Text { codec.hex(sha256.sha256(source)[..8]) }
 
 pub fn parse(source: [u8]) -> Catalog fails json.Error {
+  claim if succeeds { json.decode_strict<CatalogFile>(source) == result.file }
+
   file = json.decode_strict<CatalogFile>(source)
   check_ids(file.products)
 
   var names = Names(catalog_file.band_names(file.price_bands)), products = List<Product>()
   ranks = ranks_by_name(file.products)
   for at, entry in file.products {
+    invariant products.size == at and has_bands(names, file.price_bands)
+    invariant every done, product in products {
+      is_loaded_product(product, file.products[done], file.price_bands, names)
+    }
+
     products.push(to_product(entry, ranks[at], file.price_bands, edit names))
   }
 
-  Catalog { version: version_of(source), names, index: Index(products) }
+  spec in_file_order = products
+  index = Index(products)
+  Catalog {
+    version: version_of(source),
+    names,
+    index,
+    file: proof_only(file),
+    in_file_order: proof_only(in_file_order),
+  }
 }
 
 // A product that was listed twice would be counted twice.
@@ -53,10 +122,30 @@ fn ranks_by_name(entries: [ProductEntry]) -> List<Int> {
   ranks
 }
 
+// A band's number is its position, since the bands are named before any product is loaded.
+spec fn has_bands(names: Names, bands: [Cents]) -> Bool {
+  bands.size < 1 << 32 and every choice: Choice {
+    if choice.facet is :price and choice.number <= bands.size {
+      any name: Text {
+        names.calls(choice, name) and name == catalog_file.band_name(bands, choice.number)
+      }
+    }
+  }
+}
+
 fn to_product(entry: ProductEntry, rank: Int, bands: BandStarts, edit names: Names) -> Product {
+  proved require has_bands(names, bands)
+  claim is_loaded_product(result, entry, bands, names) and result.rank == rank
+  claim names.extends(old names)
+
   category = names.add(:category, entry.category)
   var variants = List<Variant>()
-  for variant in entry.variants {
+  for at, variant in entry.variants {
+    invariant names.extends(old names) and names.calls(category, entry.category)
+    invariant variants.size == at and every done, loaded in variants {
+      is_loaded_variant(loaded, entry, entry.variants[done], bands, names)
+    }
+
     band = Choice { facet: :price, number: u32(catalog_file.band_of(bands, variant.price)) }
     var choices: List<Choice> = [category, band]
     if variant.color is some(color) { choices.push(names.add(:color, color)) }

@@ -2,7 +2,8 @@
 part proofs/catalog_file
 
 import json { Json }
-import ./products { Cents }
+import ./names { NamedChoice }
+import ./products { Cents, Facet }
 
 pub const max_label_size = 500
 
@@ -67,4 +68,49 @@ pub fn band_names(starts: BandStarts) -> List<Text> {
     lowest = if band == 0 { 0 } else { starts[band - 1] }
     if starts.get(band) is some(next) { "{lowest}-{next - 1}" } else { "{lowest}+" }
   })
+}
+
+// ## What the file says
+
+// Whether the file gives this value to a variant of the product.
+pub spec fn has_value(
+  product: ProductEntry,
+  variant: VariantEntry,
+  starts: [Cents],
+  facet: Facet,
+  value: Text,
+) -> Bool {
+  match facet {
+    :category => product.category == value
+    :color => variant.color == value
+    :size => variant.size == value
+    :price => band_name(starts, starts.count(start => start <= variant.price)) == value
+  }
+}
+
+// For each filter, the variant has that value or another that's selected in the same facet.
+pub spec fn is_wanted(
+  product: ProductEntry,
+  variant: VariantEntry,
+  starts: [Cents],
+  filters: [NamedChoice],
+) -> Bool {
+  every filter in filters {
+    any other in filters {
+      other.facet == filter.facet and has_value(product, variant, starts, other.facet, other.value)
+    }
+  }
+}
+
+pub spec fn has_wanted_variant(
+  product: ProductEntry,
+  starts: [Cents],
+  filters: [NamedChoice],
+) -> Bool {
+  any variant in product.variants { is_wanted(product, variant, starts, filters) }
+}
+
+// The number of products that someone who read the file would say match.
+pub spec fn CatalogFile.match_count(self, filters: [NamedChoice]) -> Int {
+  @products.count(product => has_wanted_variant(product, @price_bands, filters))
 }

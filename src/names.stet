@@ -1,6 +1,9 @@
 // The names of each facet's choices, numbered in the order that they were first seen.
 import ./products { Choice, Facet }
 
+// A choice as the file and the clients write it.
+pub data NamedChoice { facet: Facet, value: Text }
+
 pub type Names { numbers: [Map<Text, u32>; 4] = [Map(), Map(), Map(), Map()] }
   claim every table in @numbers {
     every at in 0..table.size { table.value_at(at) == at }
@@ -12,6 +15,12 @@ pub spec fn Names.knows(self, choice: Choice) -> Bool { choice.number < @count(c
 
 pub spec fn Names.calls(self, choice: Choice, name: Text) -> Bool {
   @numbers[Int(choice.facet)].get(name) == choice.number
+}
+
+pub spec fn Names.calls_all(self, choices: [Choice], named: [NamedChoice]) -> Bool {
+  choices.size == named.size and every at, choice in choices {
+    named[at].facet == choice.facet and @calls(choice, named[at].value)
+  }
 }
 
 // Every choice that had a name still has it.
@@ -62,7 +71,7 @@ pub fn Names.find(self, facet: Facet, name: Str) -> Choice? {
 }
 
 pub fn Names.name_of(self, choice: Choice) -> Str {
-  claim @find(choice.facet, result) == choice
+  claim @find(choice.facet, result) == choice and @calls(choice, result)
 
   @numbers[Int(choice.facet)].key_at(choice.number)
 }

@@ -1,5 +1,6 @@
 // What goes over the wire. A request is a line of words, and its reply is a line of JSON.
 import json { Json }
+import ./names { NamedChoice }
 import ./pages { Order, PageNumber, PageSize }
 import ./products { Facet }
 import ./refusal { Refusal }
@@ -20,8 +21,6 @@ pub type Change =
   | forget(SavedName)
 
 pub type Query = status | counts(List<Facet>) | page(PageRequest)
-
-pub data NamedChoice { facet: Facet, value: Text }
 
 pub data PageRequest { order: Order, number: PageNumber, size: PageSize }
 

@@ -2,10 +2,11 @@
 import json
 import ./catalog { Catalog }
 import ./meaning { match_count }
+import ./names { NamedChoice }
 import ./pages
 import ./products { Choice, Facet }
 import ./protocol {
-  Change, ChoiceCount, Counts, Listing, NamedChoice, Page, PageRequest, Query, Status, Suggestion,
+  Change, ChoiceCount, Counts, Listing, Page, PageRequest, Query, Status, Suggestion,
 }
 import ./refusal { Refusal }
 import ./selection { Selection }
@@ -69,6 +70,12 @@ pub fn Session.answer(self, query: Query) -> Text {
 
 fn Session.status(self) -> Status {
   claim result.total == @found()
+  claim @catalog.names.calls_all(@selection.filters, result.filters)
+
+  // A client that counted the products in the file, by the filters that it's shown, would agree.
+  claim result.total == @catalog.file.match_count(result.filters) by {
+    @catalog.counts_as_the_file_does(@selection.filters, result.filters)
+  }
 
   Status {
     snapshot: @catalog.version,

@@ -1,0 +1,46 @@
+// Lemmas that tie the loaded products to the file.
+part of catalog
+
+proof fn first_products_count_alike(
+  catalog: Catalog,
+  filters: [Choice],
+  named: [NamedChoice],
+  n: Int,
+) {
+  require catalog.names.calls_all(filters, named), 0 <= n <= catalog.in_file_order.size
+
+  spec bands = catalog.file.price_bands
+  claim match_count(catalog.in_file_order[..n], filters) == catalog.file.products[..n].count(
+    entry => catalog_file.has_wanted_variant(entry, bands, named)
+  )
+
+  if n > 0 {
+    first_products_count_alike(catalog, filters, named, n - 1)
+    spec product = catalog.in_file_order[n - 1]
+    spec entry = catalog.file.products[n - 1]
+    prove every at, variant in product.variants {
+      meaning.variant_matches(variant, filters)
+        == catalog_file.is_wanted(entry, entry.variants[at], bands, named)
+    } by {
+      variants_match_alike(variant, entry, entry.variants[at], bands, catalog.names, filters, named)
+    }
+  }
+}
+
+proof fn variants_match_alike(
+  variant: Variant,
+  product: ProductEntry,
+  entry: VariantEntry,
+  bands: [Cents],
+  names: Names,
+  filters: [Choice],
+  named: [NamedChoice],
+) {
+  require is_loaded_variant(variant, product, entry, bands, names), names.calls_all(filters, named)
+  claim meaning.variant_matches(variant, filters)
+    == catalog_file.is_wanted(product, entry, bands, named)
+
+  prove every at, filter in filters {
+    variant.choices.has(filter) == has_value(product, entry, bands, filter.facet, named[at].value)
+  }
+}
