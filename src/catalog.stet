@@ -7,7 +7,7 @@ import sha256
 import unicode
 import ./catalog_file { BandStarts, CatalogFile, has_value, ProductEntry, VariantEntry }
 import ./index { Index }
-import ./meaning { match_count }
+import ./meaning { is_named_before, is_ranked_by_name, match_count }
 import ./names { NamedChoice, Names }
 import ./products { Cents, Choice, Facet, Product, Variant }
 
@@ -23,6 +23,7 @@ pub type Catalog {
   claim @in_file_order.size == @file.products.size and every at, product in @in_file_order {
     is_loaded_product(product, @file.products[at], @file.price_bands, @names)
   }
+  claim is_ranked_by_name(@index.products())
 
 spec fn is_loaded_product(
   product: Product,
@@ -74,6 +75,11 @@ pub fn version_of(source: [u8]) -> Text { codec.hex(sha256.sha256(source)[..8]) 
 pub fn parse(source: [u8]) -> Catalog fails json.Error {
   claim if succeeds { json.decode_strict<CatalogFile>(source) == result.file }
 
+  // A file that's well formed is refused only for repeating an id.
+  claim if json.decode_strict<CatalogFile>(source) returns read_file {
+    succeeds == read_file.products.all_distinct(entry => entry.id)
+  }
+
   file = json.decode_strict<CatalogFile>(source)
   check_ids(file.products)
 
@@ -83,13 +89,16 @@ pub fn parse(source: [u8]) -> Catalog fails json.Error {
     invariant products.size == at and has_bands(names, file.price_bands)
     invariant every done, product in products {
       is_loaded_product(product, file.products[done], file.price_bands, names)
+        and product.rank == ranks[done]
     }
 
     products.push(to_product(entry, ranks[at], file.price_bands, edit names))
   }
 
   spec in_file_order = products
+  proof ranks_follow_names(products, file.products, ranks)
   index = Index(products)
+  proof reordering_keeps_ranks(index.products(), in_file_order)
   Catalog {
     version: version_of(source),
     names,
@@ -101,8 +110,16 @@ pub fn parse(source: [u8]) -> Catalog fails json.Error {
 
 // A product that was listed twice would be counted twice.
 fn check_ids(entries: [ProductEntry]) {
+  claim succeeds == entries.all_distinct(entry => entry.id)
+
   var seen = Set<Text>()
   for at, entry in entries {
+    invariant every id: Text {
+      seen.has(id) == any done in entries[..at] { done.id == id }
+    }
+
+    invariant entries[..at].all_distinct(done => done.id)
+
     if not seen.add(entry.id) {
       fault = json.Error { path: "products[{at}].id", reason: "is the id of an earlier product" }
       fail fault.with_logged_path("products[{at}].id")
@@ -110,14 +127,45 @@ fn check_ids(entries: [ProductEntry]) {
   }
 }
 
+spec fn are_name_ranks(ranks: [Int], entries: [ProductEntry]) -> Bool {
+  ranks.size == entries.size and every i, a in entries {
+    every j, b in entries {
+      if is_named_before(a.name, a.id, b.name, b.id) { ranks[i] < ranks[j] }
+    }
+  }
+}
+
 // Returns each product's position in order of name, ignoring case, and then of id.
 fn ranks_by_name(entries: [ProductEntry]) -> List<Int> {
+  claim are_name_ranks(result, entries)
+
   var keys =
     List.filled_by(entries.size, at => (unicode.lower(entries[at].name), entries[at].id[..], at))
+  spec unsorted = keys
   keys.sort()
+  proof permutation_has_same_items(keys, unsorted)
+  proof permutation_distinct(keys, unsorted, key => key.2)
+  prove every key in keys {
+    0 <= key.2 < entries.size
+      and key.0 == unicode.lowered(entries[key.2].name)
+      and key.1 == entries[key.2].id
+  }
+
+  prove keys.all_distinct(key => key.2)
 
   var ranks = List.filled(entries.size, 0)
-  for rank, (_, _, at) in keys { ranks[at] = rank }
+  for rank, (_, _, at) in keys {
+    invariant ranks.size == entries.size
+    invariant every done in 0..rank { ranks[keys[done].2] == done }
+
+    ranks[at] = rank
+  }
+
+  prove every at in 0..entries.size {
+    any key in keys { key.2 == unsorted[at].2 }
+  }
+
+  prove every at in 0..entries.size { 0 <= ranks[at] < keys.size and keys[ranks[at]].2 == at }
 
   ranks
 }

@@ -2,6 +2,7 @@
 // knows nothing of bit sets.
 part proofs/meaning
 
+import unicode
 import ./products { Choice, Facet, Hit, Product, Variant }
 
 pub spec fn has_filter_on(filters: [Choice], facet: Facet) -> Bool {
@@ -40,6 +41,24 @@ pub spec fn is_cheapest_match(hit: Hit, filters: [Choice]) -> Bool {
     and every other in hit.product.variants {
       if variant_matches(other, filters) { hit.price <= other.price }
     }
+}
+
+// ## The order of names
+
+// Names go by the code points of their lower-case forms, and then by id.
+pub spec fn is_named_before(name: Text, id: Text, other_name: Text, other_id: Text) -> Bool {
+  spec lower = unicode.lowered(name)
+  spec other_lower = unicode.lowered(other_name)
+  lower.less(other_lower) or (lower == other_lower and id.less(other_id))
+}
+
+// No two products have the same id, and comparing ranks is the same as comparing names.
+pub spec fn is_ranked_by_name(all: [Product]) -> Bool {
+  all.all_distinct(product => product.id) and every a in all {
+    every b in all {
+      (a.rank < b.rank) == is_named_before(a.name, a.id, b.name, b.id)
+    }
+  }
 }
 
 // ## What removing a filter does

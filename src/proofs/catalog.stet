@@ -44,3 +44,20 @@ proof fn variants_match_alike(
     variant.choices.has(filter) == has_value(product, entry, bands, filter.facet, named[at].value)
   }
 }
+
+proof fn ranks_follow_names(all: [Product], entries: [ProductEntry], ranks: [Int]) {
+  require entries.all_distinct(entry => entry.id), are_name_ranks(ranks, entries)
+  require all.size == entries.size and every at, product in all {
+    product.id == entries[at].id and product.name == entries[at].name and product.rank == ranks[at]
+  }
+
+  claim is_ranked_by_name(all)
+}
+
+proof fn reordering_keeps_ranks(reordered: [Product], all: [Product]) {
+  require is_permutation(reordered, all), is_ranked_by_name(all)
+  claim is_ranked_by_name(reordered)
+
+  permutation_distinct(reordered, all, product => product.id)
+  permutation_has_same_items(reordered, all)
+}
