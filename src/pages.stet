@@ -1,4 +1,5 @@
 // Puts a search's results in order, and cuts them into pages.
+import ./meaning { is_named_before }
 import ./products { Hit }
 
 pub type Order = name | price | price_desc
@@ -6,7 +7,18 @@ pub type Order = name | price | price_desc
 pub type PageNumber = Int where it >= 1
 pub type PageSize = Int where 1 <= it <= 1000
 
-spec fn may_precede(a: Hit, b: Hit, order: Order) -> Bool {
+// The order that a client asks for. It's strict, so the results have only one such order.
+pub spec fn comes_before(a: Hit, b: Hit, order: Order) -> Bool {
+  spec by_name = is_named_before(a.product.name, a.product.id, b.product.name, b.product.id)
+  match order {
+    :name => by_name
+    :price => a.variant.price < b.variant.price or (a.variant.price == b.variant.price and by_name)
+    :price_desc =>
+      a.variant.price > b.variant.price or (a.variant.price == b.variant.price and by_name)
+  }
+}
+
+pub spec fn may_precede(a: Hit, b: Hit, order: Order) -> Bool {
   match order {
     :name => a.rank <= b.rank
     :price => a.price < b.price or (a.price == b.price and a.rank <= b.rank)
@@ -17,7 +29,9 @@ spec fn may_precede(a: Hit, b: Hit, order: Order) -> Bool {
 // Ties go by name. No two products have the same rank, so every request finds the same order.
 pub fn sort(edit hits: [Hit], order: Order) {
   claim is_permutation(hits, old hits)
-  claim every i in 1..hits.size { may_precede(hits[i - 1], hits[i], order) }
+  claim every j in 0..hits.size {
+    every i in 0..j { may_precede(hits[i], hits[j], order) }
+  }
 
   hits.sort_by_int(hit => hit.rank)
   match order {

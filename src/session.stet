@@ -1,10 +1,12 @@
 // One client's search of one snapshot. Nothing here waits or is shared with another session.
+part proofs/session
+
 import json
 import ./catalog { Catalog }
-import ./meaning { match_count }
+import ./meaning { is_cheapest_match, match_count, matches }
 import ./names { NamedChoice }
-import ./pages
-import ./products { Choice, Facet }
+import ./pages { Order }
+import ./products { Choice, Facet, Hit, Product }
 import ./protocol {
   Change, ChoiceCount, Counts, Listing, Page, PageRequest, Query, Status, Suggestion,
 }
@@ -118,11 +120,45 @@ fn Session.choice_counts(self, facet: Facet) -> List<ChoiceCount> {
   })
 }
 
-fn Session.page(self, request: PageRequest) -> Page {
-  claim result.total == @found()
+fn Session.results(self, order: Order) -> List<Hit> {
+  // **Results.** Each product that matches is here once, in the order that was asked for.
+  claim is_permutation(
+    result.map(hit => hit.product),
+    @catalog.index.products().filter(product => matches(product, @selection.filters)),
+  )
+  claim result.size == @found()
+  claim every hit in result { is_cheapest_match(hit, @selection.filters) }
+  claim every j in 0..result.size {
+    every i in 0..j { pages.comes_before(result[i], result[j], order) }
+  }
 
   var hits = @catalog.index.hits(@selection.filters)
-  pages.sort(edit hits, request.order)
+  spec unsorted = hits
+  pages.sort(edit hits, order)
+  proof permutation_map(hits, unsorted, hit => hit.product)
+  proof ranks_break_ties(hits, @catalog.index.products(), @selection.filters, order)
+  hits
+}
+
+spec fn shows(listing: Listing, hit: Hit) -> Bool {
+  listing.id == hit.product.id
+    and listing.name == hit.product.name
+    and listing.sku == hit.variant.sku
+    and listing.price == hit.variant.price
+}
+
+fn Session.page(self, request: PageRequest) -> Page {
+  claim result.total == @found() and result.page == request.number
+  claim (result.pages - 1) * request.size < @found() <= result.pages * request.size
+
+  // **Paging.** A page skips the results that fill the pages before it, and shows the next ones.
+  spec skipped = (request.number - 1) * request.size
+  claim result.products.size == min(max(@found() - skipped, 0), request.size)
+  claim every at, listing in result.products {
+    shows(listing, @results(request.order)[skipped + at])
+  }
+
+  hits = @results(request.order)
   Page {
     total: hits.size,
     page: request.number,
