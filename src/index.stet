@@ -93,6 +93,10 @@ pub fn Index.helpful_removals(self, filters: [Choice]) -> List<Removal> {
     }
   }
 
+  claim if is_empty {
+    result.size == filters.count(filter => count_without(@products(), filters, filter) > 0)
+  }
+
   if @total(filters) > 0 { return [] }
 
   var removals = List<Removal>()
@@ -102,6 +106,9 @@ pub fn Index.helpful_removals(self, filters: [Choice]) -> List<Removal> {
         any removal in removals { removal.filter == done }
       }
     }
+
+    invariant removals.size
+      == filters[..at].count(done => count_without(@products(), filters, done) > 0)
 
     others = products.without(filters, filter)
 

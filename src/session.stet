@@ -3,7 +3,7 @@ part proofs/session
 
 import json
 import ./catalog { Catalog }
-import ./meaning { is_cheapest_match, match_count, matches }
+import ./meaning { count_without, is_cheapest_match, match_count, matches }
 import ./names { NamedChoice }
 import ./pages { Order }
 import ./products { Choice, Facet, Hit, Product }
@@ -74,6 +74,8 @@ fn Session.status(self) -> Status {
   claim result.total == @found()
   claim @catalog.names.calls_all(@selection.filters, result.filters)
 
+  claim result.snapshot == @catalog.version and @are_the_suggestions(result.try_removing)
+
   // A client that counted the products in the file, by the filters that it's shown, would agree.
   claim result.total == @catalog.file.match_count(result.filters) by {
     @catalog.counts_as_the_file_does(@selection.filters, result.filters)
@@ -87,8 +89,36 @@ fn Session.status(self) -> Status {
   }
 }
 
-// The removal that finds the most comes first.
+spec fn Session.found_without(self, filter: Choice) -> Int {
+  count_without(@catalog.index.products(), @selection.filters, filter)
+}
+
+spec fn Session.suggests(self, row: Suggestion, filter: Choice) -> Bool {
+  row.facet == filter.facet
+    and @catalog.names.calls(filter, row.value)
+    and row.total == @found_without(filter)
+}
+
+// **Suggestions.** When nothing matches, each filter whose removal would find something is named
+// once, and no other. The removal that finds the most comes first.
+spec fn Session.are_the_suggestions(self, rows: [Suggestion]) -> Bool {
+  if @found() > 0 { return rows.is_empty() }
+
+  (every row in rows {
+    row.total > 0 and any filter in @selection.filters { @suggests(row, filter) }
+  })
+    and (every filter in @selection.filters {
+      if @found_without(filter) > 0 {
+        any row in rows { @suggests(row, filter) }
+      }
+    })
+    and rows.size == @selection.filters.count(filter => @found_without(filter) > 0)
+    and every i in 1..rows.size { rows[i - 1].total >= rows[i].total }
+}
+
 fn Session.suggestions(self) -> List<Suggestion> {
+  claim @are_the_suggestions(result)
+
   removals = @catalog.index.helpful_removals(@selection.filters)
   removals.sorted_by(removal => -removal.total).map(removal => Suggestion {
     facet: removal.filter.facet,
@@ -97,9 +127,22 @@ fn Session.suggestions(self) -> List<Suggestion> {
   })
 }
 
+spec fn Session.lists(self, row: ChoiceCount, choice: Choice) -> Bool {
+  row.facet == choice.facet
+    and @catalog.names.calls(choice, row.value)
+    and row.selected == @selection.filters.has(choice)
+}
+
 fn Session.counts(self, facets: [Facet]) -> Counts {
   claim result.total == @found()
-  claim every row in result.choices { @is_exact(row) }
+  claim every row in result.choices { @is_exact(row) and facets.has(row.facet) }
+
+  // No choice is left out.
+  claim every choice: Choice {
+    if facets.has(choice.facet) and @catalog.names.knows(choice) {
+      any row in result.choices { @lists(row, choice) }
+    }
+  }
 
   Counts {
     total: @catalog.index.total(@selection.filters),
@@ -108,7 +151,13 @@ fn Session.counts(self, facets: [Facet]) -> Counts {
 }
 
 fn Session.choice_counts(self, facet: Facet) -> List<ChoiceCount> {
-  claim every row in result { @is_exact(row) }
+  claim every row in result { @is_exact(row) and row.facet == facet }
+  claim result.size == @catalog.names.count(facet)
+  claim every choice: Choice {
+    if choice.facet == facet and choice.number < result.size {
+      @lists(result[choice.number], choice)
+    }
+  }
 
   choices = @catalog.names.choices_of(facet)
   counts = @catalog.index.counts(@selection.filters, facet, choices.size)
