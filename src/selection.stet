@@ -9,15 +9,15 @@ pub const max_saved = 100
 pub type SavedName = Text where 1 <= it.size <= 100
 
 pub type Selection {
-  pub readonly filters: List<Choice> = [],  // in the order that they were added
-  earlier: List<List<Choice>> = [],         // with the latest last
-  saved: Map<Text, List<Choice>> = Map(),
+  pub readonly filters: List<Choice> = [],        // in the order that they were added
+  pub readonly earlier: List<List<Choice>> = [],  // with the latest last
+  pub readonly saved: Map<Text, List<Choice>> = Map(),
 }
   claim @earlier.size <= max_steps_back and @saved.size <= max_saved
 
 // The filters went to `filters`. If that changed them, the old ones are now the latest to go back
 // to, and only the oldest step may have been forgotten.
-spec fn is_step(before: Selection, after: Selection, filters: [Choice]) -> Bool {
+pub spec fn is_step(before: Selection, after: Selection, filters: [Choice]) -> Bool {
   spec forgotten = max(before.earlier.size + 1 - max_steps_back, 0)
   after.filters == filters
     and identical(after.saved, before.saved)
@@ -87,7 +87,7 @@ fn Selection.step_to(edit self, take filters: List<Choice>) {
 
 // ## Saved selections
 
-spec fn changes_only_saved(before: Selection, after: Selection, name: Str) -> Bool {
+pub spec fn changes_only_saved(before: Selection, after: Selection, name: Str) -> Bool {
   after.filters == before.filters and after.earlier == before.earlier and every other: Text {
     other == name or after.saved.get(other) == before.saved.get(other)
   }

@@ -11,11 +11,17 @@ import ./protocol {
   Change, ChoiceCount, Counts, Listing, Page, PageRequest, Query, Status, Suggestion,
 }
 import ./refusal { Refusal }
-import ./selection { Selection }
+import ./selection { changes_only_saved, is_step, max_filters, max_saved, SavedName, Selection }
 
-pub type Session { catalog: Frozen<Catalog>, selection: Selection }
+pub type Session { pub readonly catalog: Frozen<Catalog>, selection: Selection }
+
+pub spec fn Session.is_new(self) -> Bool {
+  @selection.filters.is_empty() and @selection.earlier.is_empty() and @selection.saved.is_empty()
+}
 
 pub fn Session.new(take catalog: Frozen<Catalog>) -> Session {
+  claim identical(result.catalog, old catalog) and result.is_new()
+
   Session { catalog, selection: Selection() }
 }
 
@@ -28,8 +34,48 @@ spec fn Session.is_exact(self, row: ChoiceCount) -> Bool {
     and row.count == match_count(@catalog.index.products(), @selection.filters + [choice])
 }
 
+// ## Changes
+
+pub spec fn Session.allows(self, change: Change) -> Bool {
+  match change {
+    :add(named) => @catalog.names.find(named.facet, named.value) is some(choice)
+      and (@selection.filters.has(choice) or @selection.filters.size < max_filters)
+    :remove(named) => @catalog.names.find(named.facet, named.value) is some(choice)
+      and @selection.filters.has(choice)
+    :clear => true
+    :back => not @selection.earlier.is_empty()
+    :save(name) => @selection.saved.has(name) or @selection.saved.size < max_saved
+    :restore(name) | :forget(name) => @selection.saved.has(name)
+  }
+}
+
+// This session is what the change makes of an earlier one.
+pub spec fn Session.follows(self, earlier: Session, change: Change) -> Bool {
+  spec before = earlier.selection
+  spec after = @selection
+  match change {
+    :add(named) => earlier.catalog.names.find(named.facet, named.value) is some(choice)
+      and is_step(
+        before,
+        after,
+        if before.filters.has(choice) { before.filters } else { before.filters + [choice] },
+      )
+    :remove(named) => earlier.catalog.names.find(named.facet, named.value) is some(choice)
+      and is_step(before, after, before.filters.filter(filter => filter != choice))
+    :clear => is_step(before, after, [])
+    :back =>
+      after.earlier + [after.filters] == before.earlier and identical(after.saved, before.saved)
+    :save(name) =>
+      after.saved.get(name) == before.filters and changes_only_saved(before, after, name)
+    :restore(name) => before.saved.get(name) is some(filters) and is_step(before, after, filters)
+    :forget(name) => not after.saved.has(name) and changes_only_saved(before, after, name)
+  }
+}
+
 pub fn Session.apply(edit self, change: Change) fails Refusal {
   claim identical(@catalog, old @catalog)
+  claim succeeds == (old self).allows(change)
+  claim if fails { identical(self, old self) } else { @follows(old self, change) }
 
   // Whatever count was shown beside a choice is the number of products that adding it finds.
   claim every row: ChoiceCount {
@@ -61,8 +107,16 @@ pub fn Session.apply(edit self, change: Change) fails Refusal {
   }
 }
 
+// ## Replies
+
 // Returns the reply's JSON.
 pub fn Session.answer(self, query: Query) -> Text {
+  claim match query {
+    :status => json.spells(result, @status())
+    :counts(facets) => json.spells(result, @counts(facets))
+    :page(request) => json.spells(result, @page(request))
+  }
+
   match query {
     :status => json.encode(@status())
     :counts(facets) => json.encode(@counts(facets))

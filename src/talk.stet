@@ -2,7 +2,7 @@
 import cores
 import net
 import server/listener
-import ./protocol { Query }
+import ./protocol { Query, Request }
 import ./refusal { Refusal }
 import ./session { Session }
 import ./snapshots { Snapshots }
@@ -48,17 +48,39 @@ fn is_outdated(state: State) -> Bool { state is :open(serial, _) and Snapshots.h
 // Returns none if the connection's task was canceled.
 fn respond(line: [u8], edit state: State) -> Text? {
   request = protocol.parse(line)
-  if request is :open {
-    snapshot = Snapshots.newest()
-    state = :open(snapshot.serial, Session(snapshot.catalog))
-  }
-
-  edit session = state.session()
-  if request is :change(change) { session.apply(change) }
+  state.carry_out(request)
+  session = state.session()
   query: Query = if request is :query(asked) { asked } else { :status }
 
   // A search of a large catalog takes long enough to hold up the other connections.
   cores.compute(() => session.answer(query))
+}
+
+fn State.carry_out(edit self, request: Request) fails Refusal {
+  // OPEN keeps nothing of the session before it, even on the same snapshot.
+  claim if request is :open { succeeds and self is :open(_, session) and session.is_new() }
+
+  // No other request moves a session to another snapshot, or revives one that has expired.
+  claim if request is :change(change)
+      and old self is :open(serial, before)
+      and before.allows(change) {
+    succeeds
+      and self is :open(kept, after)
+      and kept == serial
+      and identical(after.catalog, before.catalog)
+      and after.follows(before, change)
+  } else {
+    request is :open or identical(self, old self)
+  }
+
+  match request {
+    :open => {
+      snapshot = Snapshots.newest()
+      self = :open(snapshot.serial, Session(snapshot.catalog))
+    }
+    :change(change) => @session().apply(change)
+    :query(_) => {}
+  }
 }
 
 fn State.session(edit self) -> edit Session fails Refusal {

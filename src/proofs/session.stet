@@ -23,3 +23,37 @@ proof fn ranks_break_ties(hits: [Hit], all: [Product], filters: [Choice], order:
     every i in 0..j { listed[i].id != listed[j].id }
   }
 }
+
+// ## Rule 6, as a client meets it
+// The server doesn't call these. Each returns whether the rule held, and is proved to return true.
+
+pub fn back_undoes_any_change(take session: Session, change: Change) -> Bool {
+  claim result
+
+  filters = session.selection.filters
+  session.apply(change) catch _ {}
+  if change is :back or session.selection.filters == filters { return true }
+
+  session.apply(:back) catch _ { return false }
+  session.selection.filters == filters
+}
+
+pub fn restore_gives_what_was_saved(
+  take session: Session,
+  name: SavedName,
+  later: [Change],
+) -> Bool {
+  claim result
+
+  filters = session.selection.filters
+  session.apply(:save(name)) catch _ { return true }
+  for change in later {
+    invariant session.selection.saved.get(name) == filters
+
+    if change is :save(other) | :forget(other) and other == name { return true }
+    session.apply(change) catch _ {}
+  }
+
+  session.apply(:restore(name)) catch _ { return false }
+  session.selection.filters == filters
+}
