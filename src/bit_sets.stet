@@ -49,7 +49,12 @@ pub spec fn Dense.holds(self, layer: Int, lane: Int) -> Bool {
 
 pub spec fn Dense.layer_count(self) -> Int { @words.size }
 
+pub spec fn Sparse.fits(self, layer_count: Int) -> Bool {
+  every word in @words { word.layer < layer_count }
+}
+
 pub fn Sparse.new() -> Sparse {
+  claim every layer_count: Int { result.fits(layer_count) }
   claim every layer: Int, lane: Int { not result.holds(layer, lane) }
 
   Sparse {}
@@ -57,6 +62,10 @@ pub fn Sparse.new() -> Sparse {
 
 // Add a set's members layer by layer, so that each layer takes only one word.
 pub fn Sparse.add(edit self, layer: Size, lane: Lane) {
+  claim every layer_count: Int {
+    if (old self).fits(layer_count) and layer < layer_count { @fits(layer_count) }
+  }
+
   claim every y: Int, x: Int {
     @holds(y, x) == ((old self).holds(y, x) or (y == layer and x == lane))
   }
@@ -77,6 +86,7 @@ pub fn Dense.empty(layer_count: Size) -> Dense {
 }
 
 pub fn Dense.add_all(edit self, other: Sparse) {
+  proved require other.fits(@layer_count())
   claim @layer_count() == (old self).layer_count()
   claim every layer: Int, lane: Int {
     @holds(layer, lane) == ((old self).holds(layer, lane) or other.holds(layer, lane))
@@ -116,6 +126,7 @@ pub fn Dense.lanes(self) -> u64 {
 
 // Returns the lanes where the two sets have a member in common.
 pub fn Dense.lanes_shared_with(self, other: Sparse) -> u64 {
+  proved require other.fits(@layer_count())
   claim every lane in 0..lane_count {
     has_bit(result, lane)
       == any layer in 0..@layer_count() { @holds(layer, lane) and other.holds(layer, lane) }
@@ -135,6 +146,7 @@ pub fn Dense.lanes_shared_with(self, other: Sparse) -> u64 {
 }
 
 pub fn Dense.has(self, layer: Size, lane: Lane) -> Bool {
+  proved require layer < @layer_count()
   claim result == @holds(layer, lane)
 
   has_lane(@words[layer], lane)

@@ -22,6 +22,23 @@ pub type Block {
     is_listed(@variants_with, choice, layer, lane) == has_choice(@products, choice, layer, lane)
   }
 
+  // A search never reaches past the last layer, or meets a choice that no variant has.
+  claim every product in @products { product.variants.size <= @layer_count }
+  claim @variants.fits(@layer_count) and sets_fit(@variants_with, @layer_count)
+  claim every choice, _ in @variants_with { is_offered(@products, choice) }
+
+spec fn sets_fit(sets: Map<Choice, Sparse>, layer_count: Int) -> Bool {
+  every choice: Choice {
+    if sets.get(choice) is some(set) { set.fits(layer_count) }
+  }
+}
+
+spec fn is_offered(all: [Product], choice: Choice) -> Bool {
+  any product in all {
+    any variant in product.variants { variant.choices.has(choice) }
+  }
+}
+
 spec fn is_variant(all: [Product], layer: Int, lane: Int) -> Bool {
   0 <= lane < all.size and 0 <= layer < all[lane].variants.size
 }
@@ -41,11 +58,21 @@ pub fn Block.new(take products: List<Product>) -> Block {
   layer_count: Size = products.map(product => product.variants.size).max() else 0
   var variants = Sparse(), variants_with = Map<Choice, Sparse>()
   for layer in 0..layer_count {
+    invariant variants.fits(layer_count) and sets_fit(variants_with, layer_count)
+    invariant every choice: Choice {
+      if variants_with.has(choice) { is_offered(products, choice) }
+    }
+
     invariant every y: Int, x: Int {
       variants.holds(y, x) == (y < layer and is_variant(products, y, x))
     }
 
     for lane, product in products {
+      invariant variants.fits(layer_count) and sets_fit(variants_with, layer_count)
+      invariant every choice: Choice {
+        if variants_with.has(choice) { is_offered(products, choice) }
+      }
+
       invariant every y: Int, x: Int {
         variants.holds(y, x) == (is_before(y, x, layer, lane) and is_variant(products, y, x))
       }
@@ -70,12 +97,28 @@ spec fn is_before(y: Int, x: Int, layer: Int, lane: Int) -> Bool {
 
 // Adds a variant to the set of each of its choices.
 fn list_variant(edit sets: Map<Choice, Sparse>, choices: [Choice], layer: Size, lane: Lane) {
+  claim every choice: Choice {
+    sets.has(choice) == ((old sets).has(choice) or choices.has(choice))
+  }
+
+  claim every count: Int {
+    if sets_fit(old sets, count) and layer < count { sets_fit(sets, count) }
+  }
+
   claim every choice: Choice, y: Int, x: Int {
     is_listed(sets, choice, y, x)
       == (is_listed(old sets, choice, y, x) or (y == layer and x == lane and choices.has(choice)))
   }
 
   for at, added in choices {
+    invariant every choice: Choice {
+      sets.has(choice) == ((old sets).has(choice) or choices[..at].has(choice))
+    }
+
+    invariant every count: Int {
+      if sets_fit(old sets, count) and layer < count { sets_fit(sets, count) }
+    }
+
     invariant every choice: Choice, y: Int, x: Int {
       is_listed(sets, choice, y, x)
         == (is_listed(old sets, choice, y, x)
@@ -90,6 +133,7 @@ fn list_variant(edit sets: Map<Choice, Sparse>, choices: [Choice], layer: Size, 
 
 // Returns the number of products that match.
 pub fn Block.total(self, filters: [Choice]) -> Int {
+  claim 0 <= result <= lane_count
   claim result == match_count(@products, filters)
 
   lanes = @matching_lanes(filters)
@@ -108,6 +152,7 @@ fn Block.matching_lanes(self, filters: [Choice]) -> u64 {
 // Returns the variants that match. All of the filters are applied before the layers are merged, or
 // one variant could supply the color and another the size.
 fn Block.matching(self, filters: [Choice]) -> Dense {
+  claim result.layer_count() == @layer_count
   claim every layer: Int, lane: Int {
     result.holds(layer, lane)
       == (is_variant(@products, layer, lane)
@@ -132,6 +177,7 @@ fn Block.matching(self, filters: [Choice]) -> Dense {
 
 // Returns the variants that have any of one facet's filters.
 fn Block.allowed_by(self, filters: [Choice], facet: Facet) -> Dense {
+  claim result.layer_count() == @layer_count
   claim every layer: Int, lane: Int {
     result.holds(layer, lane)
       == (is_variant(@products, layer, lane)
@@ -157,6 +203,9 @@ fn Block.allowed_by(self, filters: [Choice], facet: Facet) -> Dense {
 // For each of a facet's choices, adds to `gains` the products that selecting it would find, apart
 // from those that the facet's own filters already find.
 pub fn Block.add_gains(self, filters: [Choice], facet: Facet, edit gains: [Int]) {
+  proved require meaning.are_numbered_below(@products, facet, gains.size)
+  proved require every sum in gains { sum <= Int.max_value() - lane_count }
+  claim every at, sum in gains { sum <= (old gains)[at] + lane_count }
   claim every choice: Choice {
     if choice.facet == facet and choice.number < gains.size {
       gains[choice.number] == (old gains)[choice.number] + gain(@products, filters, choice)
@@ -181,6 +230,8 @@ pub fn Block.add_gains(self, filters: [Choice], facet: Facet, edit gains: [Int])
             + if _rest.has(any_choice) { 0 } else { gain(@products, filters, any_choice) }
       }
     }
+
+    invariant every at, sum in gains { sum <= (old gains)[at] + lane_count }
 
     if choice.facet != facet { continue }
     reached = candidates.lanes_shared_with(set)
@@ -228,6 +279,8 @@ pub fn Block.hits(self, filters: [Choice]) -> List<Hit> {
 
 // Of a product's matching variants, returns the position of the first with the lowest price.
 fn cheapest_layer(product: Product, lane: Lane, matching: Dense) -> Size {
+  proved require product.variants.size <= matching.layer_count()
+  proved require any layer in 0..product.variants.size { matching.holds(layer, lane) }
   claim result < product.variants.size and matching.holds(result, lane)
   claim every layer, variant in product.variants {
     if matching.holds(layer, lane) { product.variants[result].price <= variant.price }

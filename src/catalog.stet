@@ -61,6 +61,13 @@ spec fn is_loaded_variant(
     }
 }
 
+// Every choice in the index has a name.
+pub proof fn Catalog.names_its_choices(self, facet: Facet) {
+  claim meaning.are_numbered_below(@index.products(), facet, @names.count(facet))
+
+  permutation_has_same_items(@index.products(), @in_file_order)
+}
+
 // A search of the index counts what a search of the file would.
 pub proof fn Catalog.counts_as_the_file_does(self, filters: [Choice], named: [NamedChoice]) {
   require @names.calls_all(filters, named)

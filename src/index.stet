@@ -30,6 +30,7 @@ pub fn Index.new(take all: List<Product>) -> Index {
 // Returns the number of products that match.
 pub fn Index.total(self, filters: [Choice]) -> Int {
   claim result == match_count(@products(), filters)
+  claim result <= @blocks.size * lane_count
 
   @blocks.sum(block => block.total(filters))
 }
@@ -49,6 +50,8 @@ pub fn Index.hits(self, filters: [Choice]) -> List<Hit> {
 
 // Returns the total that selecting each of a facet's choices would give, by the choice's number.
 pub fn Index.counts(self, filters: [Choice], facet: Facet, choice_count: Size) -> List<Int> {
+  proved require meaning.are_numbered_below(@products(), facet, choice_count)
+
   // **Counts.** The count beside a choice is the number of products that match once it's selected.
   claim result.size == choice_count
   claim every choice: Choice {
@@ -66,6 +69,8 @@ pub fn Index.counts(self, filters: [Choice], facet: Facet, choice_count: Size) -
         counts[choice.number] == kept + meaning.gain(products_in(@blocks[..at]), filters, choice)
       }
     }
+
+    invariant every count in counts { count <= kept + at * lane_count }
 
     block.add_gains(filters, facet, edit counts)
   }

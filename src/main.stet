@@ -1,6 +1,8 @@
 // catalog --listen HOST:PORT --catalog FILE [--keep-snapshots N]
 //
 // Serves a faceted search of the products in FILE. README.md describes the protocol.
+must only panic explicitly
+
 import cli
 import net
 import tasks

@@ -43,6 +43,15 @@ pub spec fn is_cheapest_match(hit: Hit, filters: [Choice]) -> Bool {
     }
 }
 
+// The products have no choice in this facet but those that are numbered below `count`.
+pub spec fn are_numbered_below(all: [Product], facet: Facet, count: Int) -> Bool {
+  every product in all {
+    every variant in product.variants {
+      every choice in variant.choices { choice.facet != facet or choice.number < count }
+    }
+  }
+}
+
 // ## The order of names
 
 // Names go by the code points of their lower-case forms, and then by id.

@@ -23,6 +23,10 @@ pub spec fn Names.calls_all(self, choices: [Choice], named: [NamedChoice]) -> Bo
   }
 }
 
+pub spec fn Names.knows_all(self, choices: [Choice]) -> Bool {
+  every choice in choices { @knows(choice) }
+}
+
 // Every choice that had a name still has it.
 pub spec fn Names.extends(self, earlier: Names) -> Bool {
   every choice: Choice, name: Text {
@@ -71,6 +75,7 @@ pub fn Names.find(self, facet: Facet, name: Str) -> Choice? {
 }
 
 pub fn Names.name_of(self, choice: Choice) -> Str {
+  proved require @knows(choice)
   claim @find(choice.facet, result) == choice and @calls(choice, result)
 
   @numbers[Int(choice.facet)].key_at(choice.number)

@@ -1,4 +1,6 @@
 // What goes over the wire. A request is a line of words, and its reply is a line of JSON.
+must not panic
+
 import json { Json }
 import ./names { NamedChoice }
 import ./pages { Order, PageNumber, PageSize }

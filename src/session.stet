@@ -1,4 +1,6 @@
 // One client's search of one snapshot. Nothing here waits or is shared with another session.
+must not panic
+
 part proofs/session
 
 import json
@@ -14,6 +16,10 @@ import ./refusal { Refusal }
 import ./selection { changes_only_saved, is_step, max_filters, max_saved, SavedName, Selection }
 
 pub type Session { pub readonly catalog: Frozen<Catalog>, selection: Selection }
+  // Every filter, now or to go back to, is a choice of this session's own snapshot.
+  claim @catalog.names.knows_all(@selection.filters)
+  claim every filters in @selection.earlier { @catalog.names.knows_all(filters) }
+  claim every _, filters in @selection.saved { @catalog.names.knows_all(filters) }
 
 pub spec fn Session.is_new(self) -> Bool {
   @selection.filters.is_empty() and @selection.earlier.is_empty() and @selection.saved.is_empty()
@@ -214,6 +220,7 @@ fn Session.choice_counts(self, facet: Facet) -> List<ChoiceCount> {
   }
 
   choices = @catalog.names.choices_of(facet)
+  proof @catalog.names_its_choices(facet)
   counts = @catalog.index.counts(@selection.filters, facet, choices.size)
   choices.map(choice => ChoiceCount {
     facet,
@@ -280,5 +287,7 @@ fn Session.find(self, choice: NamedChoice) -> Choice {
 }
 
 fn Session.named(self, choice: Choice) -> NamedChoice {
+  proved require @catalog.names.knows(choice)
+
   NamedChoice { facet: choice.facet, value: @catalog.names.name_of(choice) }
 }

@@ -11,7 +11,7 @@ const check_interval = 2s
 pub const published = tasks.Notify.new()
 
 // `serial` counts the snapshots that came before this one since the server started.
-pub data Snapshot { serial: Int, catalog: Frozen<Catalog> }
+pub data Snapshot { serial: Size, catalog: Frozen<Catalog> }
 
 pub type KeepCount = Int where it >= 1
 
@@ -26,10 +26,11 @@ pub fn Shelf.new(take catalog: Frozen<Catalog>, keep: KeepCount) -> Shelf {
 fn Shelf.newest(self) -> Snapshot { @snapshot }
 
 // Without this limit, clients could hold a copy of the catalog in memory for every reload.
-fn Shelf.has_expired(self, serial: Int) -> Bool { serial <= @snapshot.serial - @keep }
+fn Shelf.has_expired(self, serial: Size) -> Bool { serial <= @snapshot.serial - @keep }
 
 fn Shelf.publish(edit self, take catalog: Frozen<Catalog>) {
-  @snapshot = Snapshot { serial: @snapshot.serial + 1, catalog }
+  serial = Size.of(@snapshot.serial + 1) else panic("no server lives to reload 2^56 times")
+  @snapshot = Snapshot { serial, catalog }
   published.wake_all()
 }
 

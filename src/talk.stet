@@ -17,7 +17,7 @@ pub const options: listener.Options = listener.Options {
   memory_per_connection: 512 << 10,  // enough for a full history and every saved selection
 }
 
-type State = not_open | open(serial: Int, session: Session) | expired
+type State = not_open | open(serial: Size, session: Session) | expired
 
 pub fn handle_connection(edit connection: listener.Connection) {
   var state = State.not_open
@@ -57,6 +57,8 @@ fn respond(line: [u8], edit state: State) -> Text? {
 }
 
 fn State.carry_out(edit self, request: Request) fails Refusal {
+  claim never panics
+
   // OPEN keeps nothing of the session before it, even on the same snapshot.
   claim if request is :open { succeeds and self is :open(_, session) and session.is_new() }
 
