@@ -232,10 +232,12 @@ fn Session.choice_counts(self, facet: Facet) -> List<ChoiceCount> {
 
 fn Session.results(self, order: Order) -> List<Hit> {
   // **Results.** Each product that matches is here once, in the order that was asked for.
-  claim is_permutation(
-    result.map(hit => hit.product),
-    @catalog.index.products().filter(product => matches(product, @selection.filters)),
-  )
+  spec matching = @catalog.index.products().filter(product => matches(product, @selection.filters))
+  claim is_permutation(result.map(hit => hit.product.id), matching.map(product => product.id))
+  claim every hit in result {
+    any product in matching { product == hit.product }
+  }
+
   claim result.size == @found()
   claim every hit in result { is_cheapest_match(hit, @selection.filters) }
   claim every j in 0..result.size {
@@ -246,6 +248,8 @@ fn Session.results(self, order: Order) -> List<Hit> {
   spec unsorted = hits
   pages.sort(edit hits, order)
   proof permutation_map(hits, unsorted, hit => hit.product)
+  proof permutation_map(hits.map(hit => hit.product), matching, product => product.id)
+  proof permutation_has_same_items(hits.map(hit => hit.product), matching)
   proof ranks_break_ties(hits, @catalog.index.products(), @selection.filters, order)
   hits
 }
