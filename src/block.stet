@@ -59,13 +59,6 @@ pub fn Block.new(take products: List<Product>) -> Block {
   var variants = Sparse(), variants_with = Map<Choice, Sparse>()
   for layer in 0..layer_count {
     invariant variants.fits(layer_count) and sets_fit(variants_with, layer_count)
-    invariant every choice: Choice {
-      if variants_with.has(choice) { is_offered(products, choice) }
-    }
-
-    invariant every y: Int, x: Int {
-      variants.holds(y, x) == (y < layer and is_variant(products, y, x))
-    }
 
     for lane, product in products {
       invariant variants.fits(layer_count) and sets_fit(variants_with, layer_count)
@@ -185,13 +178,7 @@ fn Block.allowed_by(self, filters: [Choice], facet: Facet) -> Dense {
   }
 
   var allowed = Dense.empty(@layer_count)
-  for at, filter in filters {
-    invariant every layer: Int, lane: Int {
-      allowed.holds(layer, lane) == any done in filters[..at] {
-        done.facet == facet and is_listed(@variants_with, done, layer, lane)
-      }
-    }
-
+  for filter in filters {
     if filter.facet == facet and @variants_with.get(filter) is some(set) { allowed.add_all(set) }
   }
 

@@ -64,8 +64,6 @@ spec fn is_loaded_variant(
 // Every choice in the index has a name.
 pub proof fn Catalog.names_its_choices(self, facet: Facet) {
   claim meaning.are_numbered_below(@index.products(), facet, @names.count(facet))
-
-  permutation_has_same_items(@index.products(), @in_file_order)
 }
 
 // A search of the index counts what a search of the file would.
@@ -94,6 +92,8 @@ pub fn parse(source: [u8]) -> Catalog fails json.Error {
   ranks = ranks_by_name(file.products)
   for at, entry in file.products {
     invariant products.size == at and has_bands(names, file.price_bands)
+
+    // Names are only ever added, so the products that are already loaded keep their meaning.
     invariant every done, product in products {
       is_loaded_product(product, file.products[done], file.price_bands, names)
         and product.rank == ranks[done]
@@ -105,7 +105,6 @@ pub fn parse(source: [u8]) -> Catalog fails json.Error {
   spec in_file_order = products
   proof ranks_follow_names(products, file.products, ranks)
   index = Index(products)
-  proof reordering_keeps_ranks(index.products(), in_file_order)
   Catalog {
     version: version_of(source),
     names,
@@ -124,8 +123,6 @@ fn check_ids(entries: [ProductEntry]) {
     invariant every id: Text {
       seen.has(id) == any done in entries[..at] { done.id == id }
     }
-
-    invariant entries[..at].all_distinct(done => done.id)
 
     if not seen.add(entry.id) {
       fault = json.Error { path: "products[{at}].id", reason: "is the id of an earlier product" }

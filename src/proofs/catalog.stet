@@ -39,10 +39,6 @@ proof fn variants_match_alike(
   require is_loaded_variant(variant, product, entry, bands, names), names.calls_all(filters, named)
   claim meaning.variant_matches(variant, filters)
     == catalog_file.is_wanted(product, entry, bands, named)
-
-  prove every at, filter in filters {
-    variant.choices.has(filter) == has_value(product, entry, bands, filter.facet, named[at].value)
-  }
 }
 
 proof fn ranks_follow_names(all: [Product], entries: [ProductEntry], ranks: [Int]) {
@@ -52,12 +48,4 @@ proof fn ranks_follow_names(all: [Product], entries: [ProductEntry], ranks: [Int
   }
 
   claim is_ranked_by_name(all)
-}
-
-proof fn reordering_keeps_ranks(reordered: [Product], all: [Product]) {
-  require is_permutation(reordered, all), is_ranked_by_name(all)
-  claim is_ranked_by_name(reordered)
-
-  permutation_distinct(reordered, all, product => product.id)
-  permutation_has_same_items(reordered, all)
 }

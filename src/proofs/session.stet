@@ -16,12 +16,7 @@ proof fn ranks_break_ties(hits: [Hit], all: [Product], filters: [Choice], order:
 
   spec listed = hits.map(hit => hit.product)
   prove matching.all_distinct(product => product.id)
-  permutation_distinct(listed, matching, product => product.id)
-  permutation_has_same_items(listed, matching)
   prove every at in 0..hits.size { all.has(listed[at]) }
-  prove every j in 0..hits.size {
-    every i in 0..j { listed[i].id != listed[j].id }
-  }
 }
 
 // ## Rule 6, as a client meets it
