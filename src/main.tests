@@ -83,6 +83,16 @@ test "bad arguments leave the connection open, and a line that isn't a command c
   })
 }
 
+test "an argument that isn't UTF-8 is refused, and the session goes on" {
+  with_server(() => {
+    _ = send("a", "OPEN")
+    before = send("a", "ADD color red")
+    reply = write_bytes("a", concat(["SAVE caf", [0xe9], "\n"]), 1s)
+    expect reply.bytes().utf8_lossy().lines() == [`{"error":"bad_arguments"}`]
+    expect send("a", "STATUS") == before
+  })
+}
+
 test "a line that's too long is refused" {
   with_server(() => {
     expect send("a", "x".repeat(2000)) == `{"error":"line_too_long"}`
