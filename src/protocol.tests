@@ -33,6 +33,17 @@ test "a command with the wrong arguments is refused" {
   expect parse(line) fails :bad_arguments
 }
 
+test "no argument makes a command unknown, which would close the connection" (rest: List<u8>) {
+  command = each("OPEN ADD REMOVE CLEAR BACK SAVE RESTORE FORGET STATUS COUNTS PAGE".words().list())
+  _ = parse(concat([command, each(" ", " color "), rest])) catch refusal {
+    expect refusal == :bad_arguments
+    return
+  }
+
+  // Bytes that aren't text mustn't be taken for some other name or value.
+  expect rest.utf8() is not none
+}
+
 test "anything else isn't a command" {
   expect parse(each("", "HELLO", "ADDcolor red")) fails :unknown_command
   expect parse([0xff]) fails :unknown_command
