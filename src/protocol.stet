@@ -29,7 +29,14 @@ pub data PageRequest { order: Order, number: PageNumber, size: PageSize }
 const default_page_size = 20
 
 pub fn parse(line: [u8]) -> Request fails Refusal {
-  (word, rest) = split_word(line.utf8() else fail Refusal.unknown_command)
+  // Only the first word decides whether the line is a command, so that's settled first.
+  request = parse_command(line.utf8_lossy())
+  if line.utf8() is none { fail Refusal.bad_arguments }
+  request
+}
+
+fn parse_command(text: Str) -> Request {
+  (word, rest) = split_word(text)
   match word.upper_ascii() {
     "OPEN" => without_arguments(rest, :open)
     "ADD" => :change(:add(parse_choice(rest)))
