@@ -3,7 +3,8 @@ import json
 import random
 import tasks
 import server/scenarios {
-  checkpoint, reload_config, remove_file, send_sigterm, start, wait, write_bytes, write_file,
+  checkpoint, reload_config, remove_file, send_sigterm, set_disk_fault, start, start_command, wait,
+  write_bytes, write_file,
 }
 import ./catalog
 import ./plain_server
@@ -212,6 +213,20 @@ test "a bad or missing file leaves the last good snapshot in use, until it's men
 
     publish(red_boots(1))
     expect send("a", "OPEN").contains(catalog.version_of(red_boots(1)))
+  })
+}
+
+test "a SIGHUP that comes while the first catalog is loading doesn't end the server" {
+  with_server(() => {
+    send_sigterm()
+    set_disk_fault(:stalled("catalog.json"))
+    server = start_command("--listen 127.0.0.1:8090 --catalog catalog.json")
+    wait(1s)
+    server.signal(:hup)
+    set_disk_fault(:ok)
+    wait(1s)
+    expect server.exit_code() is none
+    expect total("a", "OPEN") == 4
   })
 }
 
