@@ -18,6 +18,9 @@ data Options is cli.Cli {
 
 // The exit code is 2 for a bad option or catalog, and 1 for any other failure.
 fn main() {
+  // SIGHUP ends the process until it's first asked for, and loading takes a while.
+  _ = Reload.wait(-1)  // This returns at once.
+
   options = cli.read<Options>("catalog")
   address = options.listen
   file = options.catalog.path()
