@@ -124,6 +124,18 @@ def check_many_clients():
         list(pool.map(browse, clients, colors))
 
 
+def check_pipelined_replies():
+    """A reply that's ready doesn't wait for the searches that were sent after it."""
+    client, count = Client(), 100
+    started = time.monotonic()
+    client.ask("STATUS" + "\nPAGE price 1 1" * count)
+    first = time.monotonic() - started
+    for _ in range(count):
+        assert len(json.loads(client.stream.readline())["products"]) == 1
+    last = time.monotonic() - started
+    assert first < last / 2, f"the first reply took {first:.2f} s, and the last {last:.2f} s"
+
+
 def check_reload(products):
     before = Client()
     panel = before.ask("COUNTS")
@@ -147,6 +159,7 @@ def main():
         check_counts_and_pages(products, rng)
         check_largest_session(products)
         check_many_clients()
+        check_pipelined_replies()
         check_reload(products)
         server.terminate()
         assert server.wait(20) == 0, "the server didn't stop cleanly"
