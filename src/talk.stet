@@ -20,6 +20,11 @@ pub const options: listener.Options = listener.Options {
 type State = not_open | open(serial: Size, session: Session) | expired
 
 pub fn handle_connection(edit connection: listener.Connection) {
+  // No reply is still held back when the work on a later request begins.
+  claim before respond {
+    after listener.Connection.send returned _ { listener.Connection.flush returned _ }
+  }
+
   var state = State.not_open
   loop {
     connection.mark_idle()  // A shutdown doesn't wait for a connection that is between requests.
