@@ -35,7 +35,7 @@ pub fn handle_connection(edit connection: listener.Connection) {
     line = received else continue
 
     reply = respond(line, edit state) catch refusal {
-      connection.send(protocol.error_line(refusal.name))
+      send_now(edit connection, protocol.error_line(refusal.name))
 
       // The client may be speaking another protocol, so its later lines mustn't run as commands.
       if refusal is :unknown_command { return }
@@ -44,8 +44,14 @@ pub fn handle_connection(edit connection: listener.Connection) {
 
     text = reply else fail listener.EndReason.aborted
     connection.reserve_memory(text.size)  // A client that reads slowly keeps its reply in memory.
-    connection.send("{text}\n")
+    send_now(edit connection, "{text}\n")
   }
+}
+
+// By itself, `send` holds a reply back if more requests have arrived, however long those take.
+fn send_now(edit connection: listener.Connection, line: Str) {
+  connection.send(line)
+  connection.flush()
 }
 
 fn is_outdated(state: State) -> Bool { state is :open(serial, _) and Snapshots.has_expired(serial) }
