@@ -120,7 +120,25 @@ def check_silent_clients():
         assert all(client.ask("STATUS") == {"error": "expired"} for client in clients[:-1])
 
 
+def check_clients_that_stop_reading():
+    with running_server("64M", "--keep-snapshots", "1") as publish:
+        clients = []
+        for product_count in range(5000, 5030):
+            publish(product_count)
+            client = Client()
+
+            def is_loaded():
+                assert "loading stopped" not in read_log(), read_log()
+                return client.ask("OPEN").get("total") == product_count
+
+            wait_until(is_loaded, "a reload ends")
+            client.stream.write(b"PAGE name 1 1000\n" * 200)
+            client.stream.flush()
+            clients.append(client)
+
+
 if __name__ == "__main__":
     check_full_server()
     check_reload_out_of_memory()
     check_silent_clients()
+    check_clients_that_stop_reading()
