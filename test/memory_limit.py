@@ -65,10 +65,16 @@ class Client:
         with socket.create_connection(("127.0.0.1", PORT), timeout=60) as connection:
             self.stream = connection.makefile("rwb")
 
-    def ask(self, line):
-        self.stream.write(line.encode() + b"\n")
+    def send(self, text):
+        self.stream.write(text.encode())
         self.stream.flush()
+
+    def reply(self):
         return json.loads(self.stream.readline())
+
+    def ask(self, line):
+        self.send(line + "\n")
+        return self.reply()
 
 
 def check_full_server():
@@ -105,22 +111,10 @@ def check_reload_out_of_memory():
         wait_until(lambda: client.ask("OPEN")["total"] == 20, "a smaller file is loaded")
 
 
-def check_silent_clients():
+def check_stalled_clients(stalled_after):
+    """Each client sends this text, and then neither sends nor reads while the catalog changes."""
     # These snapshots come to about three times the limit, so the later ones only load if the
-    # silent clients have let go of the earlier ones.
-    with running_server("64M", "--keep-snapshots", "1") as publish:
-        clients = []
-        for product_count in range(5000, 5030):
-            publish(product_count)
-            client = Client()
-            wait_until(lambda: client.ask("OPEN").get("total") == product_count, "a reload ends")
-            clients.append(client)
-
-        assert "loading stopped" not in read_log(), read_log()
-        assert all(client.ask("STATUS") == {"error": "expired"} for client in clients[:-1])
-
-
-def check_clients_that_stop_reading():
+    # stalled clients have let go of the earlier ones.
     with running_server("64M", "--keep-snapshots", "1") as publish:
         clients = []
         for product_count in range(5000, 5030):
@@ -128,17 +122,28 @@ def check_clients_that_stop_reading():
             client = Client()
 
             def is_loaded():
-                assert "loading stopped" not in read_log(), read_log()
+                assert "loading stopped" not in read_log(), (stalled_after[:20], read_log())
                 return client.ask("OPEN").get("total") == product_count
 
             wait_until(is_loaded, "a reload ends")
-            client.stream.write(b"PAGE name 1 1000\n" * 200)
-            client.stream.flush()
+            client.send(stalled_after)
             clients.append(client)
+
+        assert "loading stopped" not in read_log(), read_log()
+
+        # Each still gets a whole reply to every request, from its own snapshot until that expired.
+        for product_count, client in enumerate(clients[:-1], 5000):
+            replies = [client.reply() for _ in range(stalled_after.count("\n"))]
+            while replies and replies[-1] == {"error": "expired"}:
+                replies.pop()
+            assert all(reply["total"] == product_count for reply in replies)
+            assert client.ask("STATUS") == {"error": "expired"}
 
 
 if __name__ == "__main__":
     check_full_server()
     check_reload_out_of_memory()
-    check_silent_clients()
-    check_clients_that_stop_reading()
+    check_stalled_clients("")
+    check_stalled_clients(" ")  # partway through a line
+    check_stalled_clients("PAGE name 1 1000\n" * 200)
+    check_stalled_clients("PAGE name 1 1000\nBACK\nSTATUS\n" * 200)
