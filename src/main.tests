@@ -247,6 +247,22 @@ test "a session expires once its snapshot isn't one of the newest, and can start
   })
 }
 
+test "a session that expires while its replies are unread still gets every one, whole" {
+  with_server(() => {
+    _ = send("a", "OPEN")
+    panel = send("a", "COUNTS")
+    first = write_bytes("a", "COUNTS\n".repeat(300), 0s).bytes()
+    for edition in 1..=3 { publish(red_boots(edition)) }
+
+    received = (first + write_bytes("a", "", 1s).bytes()).utf8_lossy()
+    var replies = received.lines()
+    expect replies.size == 300
+    replies.dedup()
+    expect replies == [panel[..], `{"error":"expired"}`]
+    expect total("a", "OPEN") == 4
+  })
+}
+
 test "the newest 8 snapshots are kept, unless the operator says otherwise" {
   settings: [Str] = ["--listen", "127.0.0.1:8090", "--catalog", "catalog.json"]
   scenarios.run(main, settings: settings, files: [("catalog.json", shop)], () => {

@@ -1,6 +1,7 @@
 // Handles one connection: it reads each line, runs it, and sends the reply.
 import cores
 import net
+import tasks
 import server/listener
 import ./protocol { Query, Request }
 import ./refusal { Refusal }
@@ -19,23 +20,38 @@ pub const options: listener.Options = listener.Options {
 
 type State = not_open | open(serial: Size, session: Session) | expired
 
+// One connection's state. It's shared only with the task that `watching_expiry` starts.
+shared type Client { state: State = :not_open }
+
+port Expiry {
+  expire()
+}
+
+Client is Expiry {
+  fn expire(edit self) { @state = :expired }
+}
+
 pub fn handle_connection(edit connection: listener.Connection) {
   // No reply is still held back when the work on a later request begins.
   claim before respond {
     after listener.Connection.send returned _ { listener.Connection.flush returned _ }
   }
 
-  var state = State.not_open
+  var client = Client {}
   loop {
     connection.mark_idle()  // A shutdown doesn't wait for a connection that is between requests.
 
     // Even a silent client lets go of its snapshot as soon as that expires.
-    received = connection.read_line_or(max_line_size, snapshots.published, () => is_outdated(state))
-    if is_outdated(state) { state = :expired }
+    received =
+      connection.read_line_or(max_line_size, snapshots.published, () => is_outdated(client.state))
+    if is_outdated(client.state) { client.state = :expired }
     line = received else continue
 
-    reply = respond(line, edit state) catch refusal {
-      send_now(edit connection, protocol.error_line(refusal.name))
+    reply = respond(line, edit client.state) catch refusal {
+      watching_expiry(
+        edit client,
+        () => send_now(edit connection, protocol.error_line(refusal.name)),
+      )
 
       // The client may be speaking another protocol, so its later lines mustn't run as commands.
       if refusal is :unknown_command { return }
@@ -43,8 +59,10 @@ pub fn handle_connection(edit connection: listener.Connection) {
     }
 
     text = reply else fail listener.EndReason.aborted
-    connection.reserve_memory(text.size)  // A client that reads slowly keeps its reply in memory.
-    send_now(edit connection, "{text}\n")
+    watching_expiry(edit client, () => {
+      connection.reserve_memory(text.size)  // A client that reads slowly keeps its reply in memory.
+      send_now(edit connection, "{text}\n")
+    })
   }
 }
 
@@ -55,6 +73,18 @@ fn send_now(edit connection: listener.Connection, line: Str) {
 }
 
 fn is_outdated(state: State) -> Bool { state is :open(serial, _) and Snapshots.has_expired(serial) }
+
+// Runs a wait that the client can drag out. If its snapshot expires meanwhile, the session lets go
+// of that at once, and the wait goes on.
+fn watching_expiry(edit client: Client, wait: fn() fails listener.EndReason) {
+  :open(serial, _) = client.state else return wait()
+  with Expiry = edit client {
+    tasks.cancel_when(wait, () => {
+      if snapshots.published.wait_until(() => Snapshots.has_expired(serial)) { Expiry.expire() }
+      _ = tasks.sleep(forever)  // Ending first would cancel the wait.
+    })
+  }
+}
 
 // Returns none if the connection's task was canceled.
 fn respond(line: [u8], edit state: State) -> Text? {

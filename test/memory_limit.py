@@ -132,11 +132,16 @@ def check_stalled_clients(stalled_after):
         assert "loading stopped" not in read_log(), read_log()
 
         # Each still gets a whole reply to every request, from its own snapshot until that expired.
+        requests = stalled_after.split("\n")[:-1]
         for product_count, client in enumerate(clients[:-1], 5000):
-            replies = [client.reply() for _ in range(stalled_after.count("\n"))]
+            replies = [client.reply() for _ in requests]
             while replies and replies[-1] == {"error": "expired"}:
                 replies.pop()
-            assert all(reply["total"] == product_count for reply in replies)
+            for request, reply in zip(requests, replies):
+                if request == "BACK":
+                    assert reply == {"error": "no_earlier_step"}
+                else:
+                    assert reply["total"] == product_count
             assert client.ask("STATUS") == {"error": "expired"}
 
 
