@@ -1,0 +1,70 @@
+#!/usr/bin/env python3
+"""Runs the built server with more large replies under way than fit in its memory.
+
+PROGRAM is the server's path, and PORT is a free port.
+"""
+import json
+import os
+import socket
+import subprocess
+from concurrent.futures import ThreadPoolExecutor
+
+PORT = int(os.environ["PORT"])
+PRODUCT_COUNT = 20_000
+CLIENT_COUNT = 80
+
+
+def write_catalog():
+    """Each product has its own color, so COUNTS has a reply of 1.3 MB."""
+    products = [
+        {"id": f"p{n}", "name": "Paint", "category": "paints", "variants": [
+            {"sku": f"p{n}", "color": f"color {n}", "price": n}]}
+        for n in range(PRODUCT_COUNT)]
+    with open("catalog.json", "w") as file:
+        json.dump({"price_bands": [], "products": products}, file)
+
+
+def ask(stream, line):
+    stream.write(line + b"\n")
+    stream.flush()
+    return stream.readline()
+
+
+def open_session():
+    with socket.create_connection(("127.0.0.1", PORT), timeout=120) as connection:
+        stream = connection.makefile("rwb")
+    assert json.loads(ask(stream, b"OPEN"))["total"] == PRODUCT_COUNT
+    return stream
+
+
+def check_crowd():
+    """Clients that ask all at once get the replies that one gets alone."""
+    streams = [open_session() for _ in range(CLIENT_COUNT)]
+    alone = {line: ask(streams[0], line) for line in [b"COUNTS", b"PAGE price 1 1000"]}
+    assert all(json.loads(reply)["total"] == PRODUCT_COUNT for reply in alone.values())
+
+    def browse(stream):
+        for line, reply in 2 * list(alone.items()):
+            assert ask(stream, line) == reply
+
+    with ThreadPoolExecutor(CLIENT_COUNT) as pool:
+        list(pool.map(browse, streams))
+
+
+def main():
+    write_catalog()
+    command = [os.environ["PROGRAM"], "--listen", f"127.0.0.1:{PORT}", "--catalog", "catalog.json"]
+    server = subprocess.Popen(
+        command, env={**os.environ, "STET_MEMORY": "96M"}, stdout=subprocess.PIPE)
+    try:
+        assert server.stdout.readline().startswith(b"listening"), "the server didn't start"
+        check_crowd()
+        server.terminate()
+        assert server.wait(20) == 0, "the server didn't stop cleanly"
+    finally:
+        server.kill()
+        server.wait()
+
+
+if __name__ == "__main__":
+    main()
