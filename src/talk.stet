@@ -37,6 +37,11 @@ pub fn handle_connection(edit connection: listener.Connection) {
     after listener.Connection.send returned _ { listener.Connection.flush returned _ }
   }
 
+  // No reply is built until memory has been reserved for it. `mark_idle` ends a reservation.
+  claim before Session.answer {
+    after listener.Connection.mark_idle returned _ { listener.Connection.reserve_memory returned _ }
+  }
+
   var client = Client {}
   loop {
     connection.mark_idle()  // A shutdown doesn't wait for a connection that is between requests.
