@@ -8,6 +8,7 @@ import unicode
 import ./catalog_file { BandStarts, CatalogFile, has_value, ProductEntry, VariantEntry }
 import ./index { Index }
 import ./meaning { is_named_before, is_ranked_by_name, match_count }
+import ./memory_needs { MemoryNeeds }
 import ./names { NamedChoice, Names }
 import ./products { Cents, Choice, Facet, Product, Variant }
 
@@ -15,6 +16,7 @@ pub type Catalog {
   pub readonly version: Text,
   pub readonly names: Names,
   pub readonly index: Index,
+  pub readonly memory_needs: MemoryNeeds,
   pub readonly file: ProofOnly<CatalogFile>,
   in_file_order: ProofOnly<List<Product>>,
 }
@@ -104,11 +106,13 @@ pub fn parse(source: [u8]) -> Catalog fails json.Error {
 
   spec in_file_order = products
   proof ranks_follow_names(products, file.products, ranks)
+  needs = MemoryNeeds(products, names)
   index = Index(products)
   Catalog {
     version: version_of(source),
     names,
     index,
+    memory_needs: needs,
     file: proof_only(file),
     in_file_order: proof_only(in_file_order),
   }

@@ -2,10 +2,12 @@
 import ./meaning { is_named_before }
 import ./products { Hit }
 
+pub const max_page_size = 1000
+
 pub type Order = name | price | price_desc
 
 pub type PageNumber = Int where it >= 1
-pub type PageSize = Int where 1 <= it <= 1000
+pub type PageSize = Int where 1 <= it <= max_page_size
 
 // The order that a client asks for. It's strict, so the results have only one such order.
 pub spec fn comes_before(a: Hit, b: Hit, order: Order) -> Bool {

@@ -6,6 +6,7 @@ part proofs/session
 import json
 import ./catalog { Catalog }
 import ./meaning { count_without, is_cheapest_match, match_count, matches }
+import ./memory_needs
 import ./names { NamedChoice }
 import ./pages { Order }
 import ./products { Choice, Facet, Hit, Product }
@@ -114,6 +115,14 @@ pub fn Session.apply(edit self, change: Change) fails Refusal {
 }
 
 // ## Replies
+
+pub fn Session.memory_to_answer(self, query: Query) -> Int {
+  match query {
+    :status => memory_needs.for_status(@selection.filters, @catalog.names)
+    :counts(facets) => @catalog.memory_needs.for_counts(facets)
+    :page(request) => @catalog.memory_needs.for_page(request.size)
+  }
+}
 
 // Returns the reply's JSON.
 pub fn Session.answer(self, query: Query) -> Text {

@@ -123,6 +123,21 @@ test "a variant with only a size, or only a color, is found by the one that it h
   expect session.ask("ADD color red", "total") == "0"
 }
 
+test "the memory that's reserved for a reply would hold it twice over" (sizes: [u8; 3]) {
+  name = "n".repeat(40 * Int(sizes[0]))
+  category = "c".repeat(Int(sizes[1]) + 245)
+  color = "r".repeat(Int(sizes[2]) + 1)
+  variant = `"price": 9223372036854775807, "color": "` + color + `"`
+  var session = open_products([("hat", "hats", `"price": 1`), (name, category, variant)])
+  for line in ["ADD category {category}", "ADD color {color}", each("STATUS", "ADD price 0-9")] {
+    _ = session.send(line)
+  }
+
+  line = each("STATUS", "COUNTS", "COUNTS color", "PAGE name 1 1", "PAGE name 1 1000")
+  :query(query) = protocol.parse(line) else panic("each of those is a query")
+  expect session.memory_to_answer(query) >= 2 * session.answer(query).size
+}
+
 test "nothing is named when no single removal would help" {
   var session = open_shop()
   for line in ["ADD color black", "ADD size S", "ADD category home"] { _ = session.send(line) }

@@ -52,29 +52,37 @@ pub fn handle_connection(edit connection: listener.Connection) {
     if is_outdated(client.state) { client.state = :expired }
     line = received else continue
 
-    reply = respond(line, edit client.state) catch refusal {
-      watching_expiry(
-        edit client,
-        () => send_now(edit connection, protocol.error_line(refusal.name)),
-      )
+    reply = respond(edit connection, edit client, line) catch Refusal(refusal) {
+      send_now(edit connection, edit client, protocol.error_line(refusal.name))
 
       // The client may be speaking another protocol, so its later lines mustn't run as commands.
       if refusal is :unknown_command { return }
       continue
     }
 
-    text = reply else fail listener.EndReason.aborted
-    watching_expiry(edit client, () => {
-      connection.reserve_memory(text.size)  // A client that reads slowly keeps its reply in memory.
-      send_now(edit connection, "{text}\n")
-    })
+    send_now(edit connection, edit client, reply)
   }
 }
 
+// Returns the reply, with its newline.
+fn respond(edit connection: listener.Connection, edit client: Client, line: [u8]) -> Text {
+  request = protocol.parse(line)
+  client.state.carry_out(request)
+  query: Query = if request is :query(asked) { asked } else { :status }
+  needed = client.state.session().memory_to_answer(query)
+  watching_expiry(edit client, () => connection.reserve_memory(needed))
+
+  // A search of a large catalog takes long enough to hold up the other connections.
+  session = client.state.session()
+  cores.compute(() => session.answer(query) + "\n") else fail listener.EndReason.aborted
+}
+
 // By itself, `send` holds a reply back if more requests have arrived, however long those take.
-fn send_now(edit connection: listener.Connection, line: Str) {
-  connection.send(line)
-  connection.flush()
+fn send_now(edit connection: listener.Connection, edit client: Client, line: Str) {
+  watching_expiry(edit client, () => {
+    connection.send(line)
+    connection.flush()
+  })
 }
 
 fn is_outdated(state: State) -> Bool { state is :open(serial, _) and Snapshots.has_expired(serial) }
@@ -89,17 +97,6 @@ fn watching_expiry(edit client: Client, wait: fn() fails listener.EndReason) {
       _ = tasks.sleep(forever)  // Ending first would cancel the wait.
     })
   }
-}
-
-// Returns none if the connection's task was canceled.
-fn respond(line: [u8], edit state: State) -> Text? {
-  request = protocol.parse(line)
-  state.carry_out(request)
-  session = state.session()
-  query: Query = if request is :query(asked) { asked } else { :status }
-
-  // A search of a large catalog takes long enough to hold up the other connections.
-  cores.compute(() => session.answer(query))
 }
 
 fn State.carry_out(edit self, request: Request) fails Refusal {

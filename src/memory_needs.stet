@@ -1,0 +1,60 @@
+// Estimates the memory that a reply takes to build and send, so that it can be reserved first. The
+// search's own memory is left out, since no connection holds that while it waits for its client.
+import arrays
+import ./names { Names }
+import ./pages { max_page_size, PageSize }
+import ./products { Choice, Facet, Product }
+
+const row_overhead = 80  // bytes of JSON in a row, apart from its texts
+const copies = 4         // the row itself, a buffer that grows by doubling, and the finished line
+
+// One snapshot's needs, in bytes.
+pub type MemoryNeeds {
+  facets: [Int; 4],
+  largest_listings: List<Int>,  // a full page of them, largest first
+}
+
+pub fn MemoryNeeds.new(all: [Product], names: Names) -> MemoryNeeds {
+  MemoryNeeds {
+    facets: arrays.map(Facet.all, facet => for_choices(names.choices_of(facet), names)),
+    largest_listings: all
+      .map(product => for_listing(product))
+      .sorted()
+      .last_items(max_page_size)
+      .reversed(),
+  }
+}
+
+pub fn MemoryNeeds.for_counts(self, facets: [Facet]) -> Int {
+  add_up(facets.map(facet => @facets[Int(facet)]))
+}
+
+pub fn MemoryNeeds.for_page(self, size: PageSize) -> Int {
+  add_up(@largest_listings.first_items(size))
+}
+
+// A filter may be named again as a suggestion.
+pub fn for_status(filters: [Choice], names: Names) -> Int {
+  proved require names.knows_all(filters)
+
+  for_choices(filters, names).saturating_mul(2)
+}
+
+fn for_choices(choices: [Choice], names: Names) -> Int {
+  proved require names.knows_all(choices)
+
+  add_up(choices.map(choice => copies * (row_overhead + names.name_of(choice).size)))
+}
+
+fn for_listing(product: Product) -> Int {
+  sku_size: Size = product.variants.max_by(variant => variant.sku.size)?.sku.size else 0
+  copies * (row_overhead + product.id.size + product.name.size + sku_size)
+}
+
+// The sum saturates, since the largest Int is as far beyond any machine as a larger need would be.
+fn add_up(needs: [Int]) -> Int {
+  var sum = 0
+  for need in needs { sum = sum.saturating_add(need) }
+
+  sum
+}
