@@ -206,7 +206,8 @@ fn Session.counts(self, facets: [Facet]) -> Counts {
   claim result.total == @found()
   claim every row in result.choices { @is_exact(row) and facets.has(row.facet) }
 
-  // No choice is left out.
+  // No choice is left out, and there's no room to list one twice.
+  claim result.choices.size == facets.sum(facet => @catalog.names.count(facet))
   claim every choice: Choice {
     if facets.has(choice.facet) and @catalog.names.knows(choice) {
       any row in result.choices { @lists(row, choice) }

@@ -105,6 +105,16 @@ fn State.carry_out(edit self, request: Request) fails Refusal {
   // OPEN keeps nothing of the session before it, even on the same snapshot.
   claim if request is :open { succeeds and self is :open(_, session) and session.is_new() }
 
+  // It takes the newest catalog together with the serial by which that one will expire.
+  claim if request is :open {
+    last Snapshots.newest returned newest
+      and self is :open(serial, session)
+      and serial == newest.serial
+      and identical(session.catalog, newest.catalog)
+  }
+
+  claim if request is :query(_) { succeeds }
+
   // No other request moves a session to another snapshot, or revives one that has expired.
   claim if request is :change(change)
       and old self is :open(serial, before)
