@@ -47,6 +47,12 @@ test "a name that a client couldn't send is refused" {
   expect fault_after("home", name) == "products[3].category"
 }
 
+test "a name may hold any ASCII character but a control character" {
+  code = each(0..128)
+  is_refused = fault_after("home", `ho\u` + code.hex(4) + "me") is not none
+  expect is_refused == (code < 32 or code == 127)
+}
+
 test "the version changes with the contents" {
   expect parse(shop).version == parse(shop).version
   expect parse(shop).version != parse(shop.replace("800", "801")).version
