@@ -3,7 +3,10 @@
 ## Open questions
 - **What does a second choice in the same facet do?** The spec doesn't say. Here it widens the search: red and blue finds products that come in either. So once red is selected, the count beside blue is the number that are red *or* blue, since that's what selecting it returns. Many shops show only the blue ones there, which would break the spec's rule about counts.
 - **Where does the catalog come from?** The spec has no command that changes it. Here it's a file that the operator replaces, and clients can only read, so there's no sign-in.
-- **How long does a selection stay saved?** Here it belongs to its session, and ends with it.
+- **How long does a selection stay saved?** Here it belongs to its session, and ends with it, even if that's because its snapshot expired or the client sent a blank line.
+- **Which gives way when memory is short, an old session or a new catalog?** Here it's the new catalog. If the snapshots that are still in use leave no room for a reload, it fails until their sessions leave, and nothing expires meanwhile. The alternative is to expire the oldest early.
+- **Should one address have a share of the memory?** Here it has no limit, since a shop's web server may be the only client. So one that leaves many large replies unread can get other clients' large requests refused with `server_full`.
+- **What should the counts be once 256 filters are selected?** Here they're what one more filter would give, though `ADD` refuses it. The alternatives are to mark such choices, or to have no limit.
 
 ## Rules that must always hold
 1. The count beside a choice is the number of products that I get by selecting it.
@@ -26,5 +29,5 @@
 - `try_removing` puts the removal that finds the most first. It's empty if no single removal helps.
 - A request that leaves the filters as they were isn't a step for `BACK`. `CLEAR` and `RESTORE` can be undone, but `SAVE` and `FORGET` can't.
 - Saving under a name that's in use replaces that selection.
-- A snapshot's name is a hash of the file, and reloading the same contents makes no new snapshot.
-- A blank line is an `unknown_command`.
+- A snapshot's name is a hash of the file, and reloading an unchanged file makes no new snapshot. Going back to an earlier file does, under the earlier name.
+- A blank line is an `unknown_command`. A command whose arguments aren't UTF-8 gets `bad_arguments`.
