@@ -1,6 +1,5 @@
 // Estimates the memory that a reply takes to build and send, so that it can be reserved first. The
 // search's own memory is left out, since no connection holds that while it waits for its client.
-import arrays
 import ./names { Names }
 import ./pages { max_page_size, PageSize }
 import ./products { Choice, Facet, Product }
@@ -15,8 +14,13 @@ pub type MemoryNeeds {
 }
 
 pub fn MemoryNeeds.new(all: [Product], names: Names) -> MemoryNeeds {
+  var facets = [0; 4]
+  for facet in Facet.all {
+    facets[Int(facet)] = for_choices(names.choices_of(facet), names)
+  }
+
   MemoryNeeds {
-    facets: arrays.map(Facet.all, facet => for_choices(names.choices_of(facet), names)),
+    facets,
     largest_listings: all
       .map(product => for_listing(product))
       .sorted()
