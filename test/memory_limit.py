@@ -20,8 +20,12 @@ def write_catalog(product_count):
         {"id": f"p{n}", "name": f"Item {n}", "category": f"category {n % 7}", "variants": [
             {"sku": f"p{n}-{at}", "color": f"color {at}", "size": "M", "price": n} for at in range(5)]}
         for n in range(product_count)]
+    write_file(json.dumps({"price_bands": [1000], "products": products}))
+
+
+def write_file(contents):
     with open("catalog.new", "w") as file:
-        file.write(json.dumps({"price_bands": [1000], "products": products}))
+        file.write(contents)
     os.replace("catalog.new", "catalog.json")
 
 
@@ -30,21 +34,25 @@ def read_log():
         return log.read()
 
 
-def wait_until(condition, what):
-    deadline = time.monotonic() + 60
+def wait_until(condition, what, seconds=60):
+    deadline = time.monotonic() + seconds
     while not condition():
         assert time.monotonic() < deadline, f"gave up waiting until {what}. The log:\n{read_log()}"
         time.sleep(0.05)
 
 
 @contextmanager
-def running_server(memory, *flags):
-    """Gives a function that replaces the catalog, and has the server reload it."""
-    def publish(product_count):
-        write_catalog(product_count)
+def running_server(memory, *flags, product_count=10):
+    """Gives a function that replaces the catalog, and has the server reload it.
+
+    That takes a number of products, or the file's text.
+    """
+    def publish(catalog):
+        write = write_file if isinstance(catalog, str) else write_catalog
+        write(catalog)
         server.send_signal(signal.SIGHUP)
 
-    write_catalog(10)
+    write_catalog(product_count)
     command = [os.environ["PROGRAM"], "--listen", f"127.0.0.1:{PORT}", "--catalog", "catalog.json"]
     with open("server.log", "w") as log:
         server = subprocess.Popen(
