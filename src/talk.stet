@@ -6,7 +6,7 @@ import server/listener
 import ./protocol { Query, Request }
 import ./refusal { Refusal }
 import ./session { Session }
-import ./snapshots { Snapshots }
+import ./snapshots { Hold, Snapshots }
 
 const max_line_size = 1024  // This leaves room for a command with the longest label.
 
@@ -18,7 +18,7 @@ pub const options: listener.Options = listener.Options {
   memory_per_connection: 512 << 10,  // enough for a full history and every saved selection
 }
 
-type State = not_open | open(serial: Size, session: Session) | expired
+type State = not_open | open(hold: Hold, session: Session) | expired
 
 // One connection's state. It's shared only with the task that `watching_expiry` starts.
 shared type Client { state: State = :not_open }
@@ -48,7 +48,7 @@ pub fn handle_connection(edit connection: listener.Connection) {
 
     // Even a silent client lets go of its snapshot as soon as that expires.
     received =
-      connection.read_line_or(max_line_size, snapshots.published, () => is_outdated(client.state))
+      connection.read_line_or(max_line_size, snapshots.expiry, () => is_outdated(client.state))
     if is_outdated(client.state) { client.state = :expired }
     line = received else continue
 
@@ -85,15 +85,18 @@ fn send_now(edit connection: listener.Connection, edit client: Client, line: Str
   })
 }
 
-fn is_outdated(state: State) -> Bool { state is :open(serial, _) and Snapshots.has_expired(serial) }
+fn is_outdated(state: State) -> Bool {
+  state is :open(hold, _) and Snapshots.has_expired(hold.serial)
+}
 
 // Runs a wait that the client can drag out. If its snapshot expires meanwhile, the session lets go
 // of that at once, and the wait goes on.
 fn watching_expiry(edit client: Client, wait: fn() fails listener.EndReason) {
-  :open(serial, _) = client.state else return wait()
+  :open(hold, _) = client.state else return wait()
+  serial = hold.serial
   with Expiry = edit client {
     tasks.cancel_when(wait, () => {
-      if snapshots.published.wait_until(() => Snapshots.has_expired(serial)) { Expiry.expire() }
+      if snapshots.expiry.wait_until(() => Snapshots.has_expired(serial)) { Expiry.expire() }
       _ = tasks.sleep(forever)  // Ending first would cancel the wait.
     })
   }
@@ -108,8 +111,8 @@ fn State.carry_out(edit self, request: Request) fails Refusal {
   // It takes the newest catalog together with the serial by which that one will expire.
   claim if request is :open {
     last Snapshots.newest returned newest
-      and self is :open(serial, session)
-      and serial == newest.serial
+      and self is :open(hold, session)
+      and hold.serial == newest.serial
       and identical(session.catalog, newest.catalog)
   }
 
@@ -117,11 +120,11 @@ fn State.carry_out(edit self, request: Request) fails Refusal {
 
   // No other request moves a session to another snapshot, or revives one that has expired.
   claim if request is :change(change)
-      and old self is :open(serial, before)
+      and old self is :open(hold, before)
       and before.allows(change) {
     succeeds
       and self is :open(kept, after)
-      and kept == serial
+      and identical(kept, hold)
       and identical(after.catalog, before.catalog)
       and after.follows(before, change)
   } else {
@@ -131,7 +134,7 @@ fn State.carry_out(edit self, request: Request) fails Refusal {
   match request {
     :open => {
       snapshot = Snapshots.newest()
-      self = :open(snapshot.serial, Session(snapshot.catalog))
+      self = :open(Hold(snapshot.serial), Session(snapshot.catalog))
     }
     :change(change) => @session().apply(change)
     :query(_) => {}

@@ -1,0 +1,76 @@
+// These tests pretend to run out of memory. test/early_expiry.py really does.
+import ./samples { shop }
+
+fn new_shelf() -> Shelf { Shelf(parse(shop), 8) }
+
+fn stopped(reason: tasks.StopReason) -> tasks.StopReport {
+  tasks.StopReport {
+    reason,
+    had_side_effect: false,
+    out_of_shared_memory: false,
+    code: none,
+    in_change: false,
+    progress: 0,
+  }
+}
+
+// The snapshots that are in memory, each listed once for every session that has it.
+type Memory { serials: List<Size>, attempts: Int = 0 }
+
+shared port FakeMemory = Memory { free, try_load, attempt_count }
+
+fn Memory.free(edit self, serial: Size) {
+  _ = @serials.remove(@serials.find(serial) else panic("each session frees its own"))
+}
+
+fn Memory.try_load(edit self, room: Int) -> Bool {
+  @attempts += 1
+  Set.of(@serials).size <= room
+}
+
+fn Memory.attempt_count(self) -> Int { @attempts }
+
+// Keeps its snapshot for a while after that expires, as a session does if it's searching.
+fn run_session(serial: Size, search_time: Duration) {
+  hold = Hold(serial)
+  if expiry.wait_until(1m, () => Snapshots.has_expired(serial)) { _ = tasks.sleep(search_time) }
+  FakeMemory.free(hold.serial)
+}
+
+test "a reload expires just the snapshots in its way, however slowly their sessions let go" {
+  // Snapshot 5 is the newest, and nobody is using 1 or 4.
+  serials: List<Size> = [3, 0, 5, 2, 0]
+  (room, expired) = each((4, 0), (3, 1), (2, 2), (1, 3), (0, 3))
+  with Snapshots = new_shelf(), FakeMemory = Memory { serials } {
+    for _ in 0..5 { Snapshots.publish(parse(shop)) }
+
+    (_, has_loaded) = simulate(
+      only: [],
+      () => tasks.all(
+        () => tasks.map_index(serials.size, at => run_session(serials[at], 1s * at)),
+        () => {
+          _ = tasks.sleep(10s)
+          making_room(() => {
+            if not FakeMemory.try_load(room) { fail stopped(:memory) }
+            true
+          }) catch _ {
+            false
+          }
+        },
+      ),
+    )
+
+    expect has_loaded == (room > 0)
+    expect FakeMemory.attempt_count() == expired + 1
+    in_use: List<Size> = [0, 2, 3, 5]
+    expect in_use.filter(serial => Snapshots.has_expired(serial)) == in_use[..expired]
+  }
+}
+
+test "a reload that's stopped for any other reason expires nothing" with Snapshots = new_shelf() {
+  hold = Hold(0)
+  Snapshots.publish(parse(shop))
+  reason = each(tasks.StopReason.all.filter(other => other is not :memory))
+  expect making_room<Bool>(() => fail stopped(reason)) fails settings.Invalid { .. }
+  expect not Snapshots.has_expired(hold.serial)
+}
