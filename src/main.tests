@@ -84,6 +84,32 @@ test "bad arguments leave the connection open, and a line that isn't a command c
   })
 }
 
+const blank_line = `{"error":"blank_line"}`
+
+test "a blank line gets one reply, and the session goes on as it was" {
+  with_server(() => {
+    received = write_bytes("a", "OPEN\nADD color red\nSAVE mine\n\n   \n\t\r\n", 1s)
+    replies = received.bytes().utf8_lossy().lines().map(reply => copy reply)
+    expect replies.size == 6
+    expect replies[3..] == [blank_line, blank_line, blank_line]
+
+    expect total("a", "STATUS") == 2
+    expect total("a", "BACK") == 4
+    expect total("a", "RESTORE mine") == 2
+  })
+}
+
+test "a blank line may come before OPEN, and doesn't excuse a later line that isn't a command" {
+  with_server(() => {
+    expect send("a", "") == blank_line
+    expect send("a", "STATUS") == `{"error":"not_open"}`
+
+    refused = write_bytes("a", "GET / HTTP/1.1\n", 1s)
+    expect refused.bytes().utf8_lossy().lines() == [`{"error":"unknown_command"}`]
+    expect refused.is_closed()
+  })
+}
+
 test "an argument that isn't UTF-8 is refused, and the session goes on" {
   with_server(() => {
     _ = send("a", "OPEN")
