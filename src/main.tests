@@ -325,7 +325,7 @@ test "two clients get the plain server's replies, while the file changes" (seed:
         }
 
         edit client = clients[who] else panic("each client begins with OPEN")
-        expected = if edition - client.edition >= 3 {
+        expected = if edition - client.edition >= 3 and request is not :blank(_) {
           plain_server.refusal("expired")
         } else {
           client.session.reply(request)

@@ -11,6 +11,7 @@ pub Shop is Json
 data Filter { facet: Text, value: Text }
 
 pub type Request =
+  | blank(Text)
   | open
   | add(Filter)
   | remove(Filter)
@@ -24,6 +25,7 @@ pub type Request =
 
 pub fn Request.line(self) -> Text {
   match self {
+    :blank(line) => line
     :open => "OPEN"
     :add(filter) => "ADD {filter.facet} {filter.value}"
     :remove(filter) => "REMOVE {filter.facet} {filter.value}"
@@ -91,11 +93,19 @@ pub fn random_shop(edit rng: Rng) -> Shop {
   Shop { price_bands: [3, 6], products }
 }
 
+// It may end in the CR of a CR LF.
+fn random_blank_line(edit rng: Rng) -> Text {
+  var line = ""
+  for _ in 0..rng.below(4) { line.add(pick(edit rng, [" ", "\t"])) }
+
+  line + pick(edit rng, ["", "\r"])
+}
+
 pub fn random_request(edit rng: Rng) -> Request {
   facet = pick(edit rng, facets)
   filter = Filter { facet, value: pick(edit rng, if facet == "price" { bands } else { labels }) }
   name = pick(edit rng, ["mine", "Mine"])
-  match rng.below(24) {
+  match rng.below(26) {
     0 => :open
     1..=7 => :add(filter)
     8..=10 => :remove(filter)
@@ -106,6 +116,7 @@ pub fn random_request(edit rng: Rng) -> Request {
     18 => :forget(name)
     19 => :counts(none)
     20 => :counts(facet)
+    21..=22 => :blank(random_blank_line(edit rng))
     else =>
       :page(pick(edit rng, ["name", "price", "price_desc"]), 1 + rng.below(3), 1 << rng.below(7))
   }
@@ -179,6 +190,7 @@ pub fn refusal(code: Str) -> Text { `{"error":"` + code + `"}` }
 // The caller makes a new Session for OPEN.
 pub fn Session.reply(edit self, request: Request) -> Text {
   match request {
+    :blank(_) => return refusal("blank_line")
     :open => {}
     :add(filter) | :remove(filter) if not @shop.values_of(filter.facet).has(filter.value) =>
       return refusal("no_such_choice")

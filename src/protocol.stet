@@ -28,7 +28,13 @@ pub data PageRequest { order: Order, number: PageNumber, size: PageSize }
 
 const default_page_size = 20
 
+pub spec fn is_blank(line: [u8]) -> Bool {
+  every byte in line { byte == ' ' or byte == '\t' }
+}
+
 pub fn parse(line: [u8]) -> Request fails Refusal {
+  claim (fails Refusal.blank_line) == is_blank(line)
+
   // Only the first word decides whether the line is a command, so that's settled first.
   request = parse_command(line.utf8_lossy())
   if line.utf8() is none { fail Refusal.bad_arguments }

@@ -42,6 +42,13 @@ pub fn handle_connection(edit connection: listener.Connection) {
     after listener.Connection.mark_idle returned _ { listener.Connection.reserve_memory returned _ }
   }
 
+  // The only refusal that ends a connection is that of a line which isn't a command, or blank.
+  claim if succeeds {
+    any respond(line: line) failed reason {
+      reason is Refusal(:unknown_command) and not protocol.is_blank(line)
+    }
+  }
+
   var client = Client {}
   loop {
     connection.mark_idle()  // A shutdown doesn't wait for a connection that is between requests.
@@ -66,6 +73,11 @@ pub fn handle_connection(edit connection: listener.Connection) {
 
 // Returns the reply, with its newline.
 fn respond(edit connection: listener.Connection, edit client: Client, line: [u8]) -> Text {
+  // A blank line changes nothing, whether or not a session is open or has expired.
+  claim if protocol.is_blank(line) {
+    fails Refusal.blank_line and identical(client.state, old client.state)
+  }
+
   request = protocol.parse(line)
   client.state.carry_out(request)
   query: Query = if request is :query(asked) { asked } else { :status }
