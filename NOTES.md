@@ -1,9 +1,10 @@
 # Notes
 
 ## Open questions
+- **Do the limits on a line apply to a blank one?** Here they do, as an exception to rule 10, since a line is only looked at once it has arrived whole. So over 1,024 spaces get `line_too_long`, and a space with no newline for 30 seconds closes the connection too.
 - **What does a second choice in the same facet do?** The spec doesn't say. Here it widens the search: red and blue finds products that come in either. So once red is selected, the count beside blue is the number that are red *or* blue, since that's what selecting it returns. Many shops show only the blue ones there, which would break the spec's rule about counts.
 - **Where does the catalog come from?** The spec has no command that changes it. Here it's a file that the operator replaces, and clients can only read, so there's no sign-in.
-- **How long does a selection stay saved?** Here it belongs to its session, and ends with it, even if that's because its snapshot expired or the client sent a blank line.
+- **How long does a selection stay saved?** Here it belongs to its session, and ends with it, even if that's because its snapshot expired.
 - **Should one address have a share of the memory?** Here it has no limit, since a shop's web server may be the only client. So one that leaves many large replies unread can get other clients' large requests refused with `server_full`.
 - **What should the counts be once 256 filters are selected?** Here they're what one more filter would give, though `ADD` refuses it. The alternatives are to mark such choices, or to have no limit.
 
@@ -17,6 +18,7 @@
 7. The catalog that I opened never changes under me, and no other session changes my results.
 8. Sessions on older snapshots never keep out a catalog that would load without them.
 9. A reload that fails never expires a session on the newest snapshot.
+10. A blank line never changes or ends my session.
 
 ## Other rules
 - A product with no variants is accepted, and never matches.
@@ -32,4 +34,4 @@
 - Saving under a name that's in use replaces that selection.
 - A snapshot's name is a hash of the file, and reloading an unchanged file makes no new snapshot. Going back to an earlier file does, under the earlier name.
 - A snapshot that expired early stays expired, even if the reload then fails. A bad file that runs out of memory before its fault is found counts as one that doesn't fit.
-- A blank line is an `unknown_command`. A command whose arguments aren't UTF-8 gets `bad_arguments`.
+- A command whose arguments aren't UTF-8 gets `bad_arguments`.

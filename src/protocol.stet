@@ -35,6 +35,8 @@ pub spec fn is_blank(line: [u8]) -> Bool {
 pub fn parse(line: [u8]) -> Request fails Refusal {
   claim (fails Refusal.blank_line) == is_blank(line)
 
+  if line.all(byte => byte is ' ' | '\t') { fail Refusal.blank_line }
+
   // Only the first word decides whether the line is a command, so that's settled first.
   request = parse_command(line.utf8_lossy())
   if line.utf8() is none { fail Refusal.bad_arguments }

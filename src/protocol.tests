@@ -45,7 +45,10 @@ test "no argument makes a command unknown, which would close the connection" (re
 }
 
 test "anything else isn't a command" {
-  expect parse(each("", "HELLO", "ADDcolor red")) fails :unknown_command
+  expect parse(each("HELLO", "ADDcolor red")) fails :unknown_command
+
+  // Only spaces and tabs are blank.
+  expect parse(each("\r", " \u{c}", "\u{a0}", "\u{0}")) fails :unknown_command
   expect parse([0xff]) fails :unknown_command
 }
 

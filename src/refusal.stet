@@ -1,7 +1,7 @@
 // Why a request was refused. The client gets the case's name, and its session stays as it was.
 pub type Refusal =
   | blank_line        // The line is empty, or has only spaces and tabs.
-  | unknown_command   // Any other line that doesn't begin with a command.
+  | unknown_command   // The line isn't blank, and doesn't begin with a command.
   | bad_arguments     // An argument is missing, extra, malformed or out of range.
   | not_open          // The client hasn't sent OPEN.
   | expired           // The session's snapshot is too old, so the client has to send OPEN again.

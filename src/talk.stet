@@ -42,7 +42,7 @@ pub fn handle_connection(edit connection: listener.Connection) {
     after listener.Connection.mark_idle returned _ { listener.Connection.reserve_memory returned _ }
   }
 
-  // The only refusal that ends a connection is that of a line which isn't a command, or blank.
+  // This only returns, and so hangs up, after a line that's neither a command nor blank.
   claim if succeeds {
     any respond(line: line) failed reason {
       reason is Refusal(:unknown_command) and not protocol.is_blank(line)
