@@ -120,6 +120,56 @@ test "an argument that isn't UTF-8 is refused, and the session goes on" {
   })
 }
 
+// Each of its 300 products has its own color.
+fn paint_shop() -> Text {
+  products = List.filled_by(300, n => """
+    \{"id": "p{n}", "name": "Paint", "category": "c",
+     "variants": [\{"sku": "p{n}", "color": "c{n}", "price": 1}]}
+    """)
+  `{"price_bands": [], "products": [` + products.join(",") + "]}"
+}
+
+// Returns each row of the reply as its value and its count.
+fn panel(connection: Str, request: Str) -> List<Text> {
+  reply = json.parse(send(connection, request))
+  var rows = List<Text>()
+  for row in reply.at("choices").items() {
+    rows.push("{row.at("value").text()} {row.at("count").json()}")
+  }
+
+  rows
+}
+
+test "with 256 filters, a choice that can't be added has no count" {
+  with_server(() => {
+    publish(paint_shop())
+    _ = send("a", "OPEN")
+    for n in 0..255 { _ = send("a", "ADD color c{n}") }
+    expect panel("a", "COUNTS color")
+      == List.filled_by(300, n => "c{n} {if n < 255 { 255 } else { 256 }}")
+
+    _ = send("a", "ADD color c255")
+    colors = List.filled_by(300, n => if n < 256 { "c{n} 256" } else { "c{n} null" })
+    expect panel("a", "COUNTS") == ["c null"] + colors + ["0+ null"]
+    full = send("a", "COUNTS")
+    expect full.starts_with(`{"total":256,`)
+    expect full.contains(`{"facet":"color","value":"c256","count":null,"selected":false}`)
+    expect total("a", "ADD color c0") == 256
+    expect send("a", "ADD category c") == `{"error":"too_many_filters"}`
+
+    _ = send("a", "SAVE full")
+    _ = send("a", "REMOVE color c0")
+    with_room = List.filled_by(300, n => "c{n} {if 0 < n < 256 { 255 } else { 256 }}")
+    expect panel("a", "COUNTS") == ["c 255"] + with_room + ["0+ 255"]
+
+    _ = send("a", "BACK")
+    expect send("a", "COUNTS") == full
+    _ = send("a", "CLEAR")
+    _ = send("a", "RESTORE full")
+    expect send("a", "COUNTS") == full
+  })
+}
+
 test "a line that's too long is refused" {
   with_server(() => {
     expect send("a", "x".repeat(2000)) == `{"error":"line_too_long"}`
