@@ -386,3 +386,34 @@ test "two clients get the plain server's replies, while the file changes" (seed:
     }
   })
 }
+
+test "a client at the limit on filters gets the plain server's replies" (seed: u64) {
+  set_time_limit(120s)
+  var rng = random.new(seed)
+  (crowded, filters) = plain_server.shop_near_the_limit(edit rng)
+  source = json.encode(crowded)
+  var session = plain_server.Session {
+    shop: crowded,
+    snapshot: catalog.version_of(source),
+    filters,
+  }
+
+  session.earlier = List.filled_by(filters.size, n => copy filters[..n])
+  with_server(() => {
+    publish(source)
+    _ = send("a", "OPEN")
+    for filter in filters { _ = send("a", "ADD {filter.facet} {filter.value}") }
+
+    for step in 0..6 {
+      request = if step == 0 {
+        :add(plain_server.Filter { facet: "price", value: "0-2" })
+      } else {
+        plain_server.random_request(edit rng)
+      }
+
+      if request is :open { continue }  // That would leave the limit far behind.
+      expect send("a", request.line()) == session.reply(request)
+      expect send("a", "COUNTS") == session.reply(:counts(none))
+    }
+  })
+}

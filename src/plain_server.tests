@@ -8,7 +8,7 @@ data Product { id: Text, name: Text, category: Text, variants: List<Variant> }
 pub data Shop { price_bands: List<Int>, products: List<Product> }
 pub Shop is Json
 
-data Filter { facet: Text, value: Text }
+pub data Filter { facet: Text, value: Text }
 
 pub type Request =
   | blank(Text)
@@ -122,6 +122,19 @@ pub fn random_request(edit rng: Rng) -> Request {
   }
 }
 
+// A small shop with 255 more categories, each of which has just a product with no variants. Returns
+// the filters for those too.
+pub fn shop_near_the_limit(edit rng: Rng) -> (Shop, List<Filter>) {
+  var shop = random_shop(edit rng)
+  shop.products.truncate(3)
+  filters = List.filled_by(255, n => Filter { facet: "category", value: "c{n}" })
+  for filter in filters {
+    shop.products.push(Product { id: filter.value, name: "", category: filter.value, variants: [] })
+  }
+
+  (shop, filters)
+}
+
 // ## Searching
 
 fn value_of(product: Product, variant: Variant, facet: Str) -> Text? {
@@ -172,11 +185,12 @@ data Status is Json {
   try_removing: List<Suggestion>,
 }
 
-data Row { facet: Text, value: Text, count: Int, selected: Bool }
+data Row { facet: Text, value: Text, count: Int?, selected: Bool }
+Row is Json { writes_null = true }
 data Counts is Json { total: Int, choices: List<Row> }
 data Page is Json { total: Int, page: Int, pages: Int, products: List<Listing> }
 
-// The limits on filters, steps and saved selections are left to selection.tests.
+// The limits on steps and saved selections are left to selection.tests.
 pub data Session {
   shop: Shop,
   snapshot: Text,
@@ -194,6 +208,8 @@ pub fn Session.reply(edit self, request: Request) -> Text {
     :open => {}
     :add(filter) | :remove(filter) if not @shop.values_of(filter.facet).has(filter.value) =>
       return refusal("no_such_choice")
+    :add(filter) if @filters.size == 256 and not @filters.has(filter) =>
+      return refusal("too_many_filters")
     :add(filter) => if not @filters.has(filter) { @select(@filters + [filter]) }
     :remove(filter) if not @filters.has(filter) => return refusal("not_selected")
     :remove(filter) => @select(@filters.filter(other => other != filter))
@@ -229,12 +245,9 @@ fn Session.status(self) -> Status {
 fn Session.counts(self, asked: [Text]) -> Counts {
   choices = asked.flat_map(facet => @shop.values_of(facet).map(value => {
     filter = Filter { facet, value }
-    Row {
-      facet,
-      value,
-      count: @shop.search(@filters + [filter]).size,
-      selected: @filters.has(filter),
-    }
+    selected = @filters.has(filter)
+    if @filters.size == 256 and not selected { return Row { facet, value, count: none, selected } }
+    Row { facet, value, count: @shop.search(@filters + [filter]).size, selected }
   }))
 
   Counts { total: @shop.search(@filters).size, choices }

@@ -104,7 +104,10 @@ pub data Status is Json {
   try_removing: List<Suggestion>,
 }
 
-pub data ChoiceCount { facet: Facet, value: Text, count: Int, selected: Bool }
+// `count` is none if the choice can't be added.
+pub data ChoiceCount { facet: Facet, value: Text, count: Int?, selected: Bool }
+pub ChoiceCount is Json { writes_null = true }
+
 pub data Counts is Json { total: Int, choices: List<ChoiceCount> }
 
 // `sku` and `price` are those of the product's cheapest matching variant.

@@ -35,10 +35,13 @@ pub fn Session.new(take catalog: Frozen<Catalog>) -> Session {
 // The number of products that match the session's filters.
 spec fn Session.found(self) -> Int { match_count(@catalog.index.products(), @selection.filters) }
 
-// Selecting the choice that this row names would find as many products as the row says.
+// The row has a count just if its choice can be selected, which would find that many products.
 spec fn Session.is_exact(self, row: ChoiceCount) -> Bool {
   @catalog.names.find(row.facet, row.value) is some(choice)
-    and row.count == match_count(@catalog.index.products(), @selection.filters + [choice])
+    and (row.count is not none) == @allows(:add(NamedChoice { facet: row.facet, value: row.value }))
+    and if row.count is some(count) {
+      count == match_count(@catalog.index.products(), @selection.filters + [choice])
+    }
 }
 
 // ## Changes
@@ -84,14 +87,14 @@ pub fn Session.apply(edit self, change: Change) fails Refusal {
   claim succeeds == (old self).allows(change)
   claim if fails { identical(self, old self) } else { @follows(old self, change) }
 
-  // Whatever count was shown beside a choice is the number of products that adding it finds.
+  // Wherever a number was shown beside a choice, adding it works, and finds that many products.
+  // Where none was, it's refused.
   claim every row: ChoiceCount {
-    if succeeds
-        and change is :add(named)
+    if change is :add(named)
         and named.facet == row.facet
         and named.value == row.value
         and (old self).is_exact(row) {
-      @found() == row.count
+      if row.count is some(count) { succeeds and @found() == count } else { fails }
     }
   }
 

@@ -45,7 +45,7 @@ test "a repeated or refused filter changes nothing" {
 
 fn Session.panel(edit self, line: Str) -> List<Text> {
   json.decode<Counts>(@send(line)).choices.map(choice => {
-    "{choice.value} {choice.count}{if choice.selected { " selected" } else { "" }}"
+    "{choice.value} {json.encode(choice.count)}{if choice.selected { " selected" } else { "" }}"
   })
 }
 
@@ -72,7 +72,8 @@ test "every count is the total that selecting its choice gives" (clicks: List<u8
     expect choices.size == 12
 
     choice = choices[Int(click) % choices.size]
-    expect session.ask("ADD {choice.facet.name} {choice.value}", "total") == "{choice.count}"
+    expect session.ask("ADD {choice.facet.name} {choice.value}", "total")
+      == json.encode(choice.count)
   }
 }
 
