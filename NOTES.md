@@ -6,10 +6,9 @@
 - **Where does the catalog come from?** The spec has no command that changes it. Here it's a file that the operator replaces, and clients can only read, so there's no sign-in.
 - **How long does a selection stay saved?** Here it belongs to its session, and ends with it, even if that's because its snapshot expired.
 - **Should one address have a share of the memory?** Here it has no limit, since a shop's web server may be the only client. So one that leaves many large replies unread can get other clients' large requests refused with `server_full`.
-- **What should the counts be once 256 filters are selected?** Here they're what one more filter would give, though `ADD` refuses it. The alternatives are to mark such choices, or to have no limit.
 
 ## Rules that must always hold
-1. The count beside a choice is the number of products that I get by selecting it.
+1. Wherever there's a number beside a choice, I can select it, and I get that many products.
 2. A product matches red and large only if one of its variants is both.
 3. A product is counted and listed once, however many of its variants match.
 4. When nothing matches, I'm told every filter whose removal alone would find something, and no other.

@@ -33,6 +33,10 @@ pub fn Selection.new() -> Selection { Selection {} }
 
 // ## Filters
 
+pub fn Selection.can_add(self, choice: Choice) -> Bool {
+  @filters.size < max_filters or @filters.has(choice)
+}
+
 // Adding a filter that's already selected changes nothing.
 pub fn Selection.add(edit self, choice: Choice) fails Refusal {
   spec was_selected = (old @filters).has(choice)
@@ -43,8 +47,8 @@ pub fn Selection.add(edit self, choice: Choice) fails Refusal {
     is_step(old self, self, old @filters + [choice])
   }
 
+  if not @can_add(choice) { fail Refusal.too_many_filters }
   if @filters.has(choice) { return }
-  if @filters.size >= max_filters { fail Refusal.too_many_filters }
   @step_to(@filters + [choice])
 }
 

@@ -238,7 +238,7 @@ fn Session.choice_counts(self, facet: Facet) -> List<ChoiceCount> {
   choices.map(choice => ChoiceCount {
     facet,
     value: @catalog.names.name_of(choice),
-    count: counts[choice.number],
+    count: if @selection.can_add(choice) { counts[choice.number] } else { none },
     selected: @selection.filters.has(choice),
   })
 }

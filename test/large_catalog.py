@@ -105,7 +105,9 @@ def check_largest_session(products):
     assert client.select(wanted)["total"] == 1
     for n in range(100):
         client.ask(f"SAVE {n:0100}")
-    assert sum(choice["selected"] for choice in client.ask("COUNTS")["choices"]) == 256
+    choices = client.ask("COUNTS")["choices"]
+    assert sum(choice["selected"] for choice in choices) == 256
+    assert all(choice["count"] == (1 if choice["selected"] else None) for choice in choices)
 
     del wanted["category"]
     client.ask(f"REMOVE category {LONGEST_LABEL}")
