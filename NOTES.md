@@ -1,27 +1,31 @@
 # Notes
 
 ## Open questions
-- **Do the limits on a line apply to a blank one?** Here they do, as an exception to rule 10, since a line is only looked at once it has arrived whole. So over 1,024 spaces get `line_too_long`, and a space with no newline for 30 seconds closes the connection too.
+- **Does a repeat count toward the 50 values of a list in `attributes`?** Here it doesn't, since "a repeat in a list counts once". So a list of 51 is accepted if only 50 of them differ.
 
 ## Rules that must always hold
 1. Wherever there's a number beside a choice, I can select it, and I get that many products.
-2. A product matches red and large only if one of its variants is both.
-3. A product is counted and listed once, however many of its variants match.
+2. A product matches red and large only if one of its variants is both. If I select waterproof and hooded in an `all` facet, I'm shown it exactly when one variant has both and passes my other filters.
+3. A product is counted and listed once, however many of its variants match, and however many of the selected values it has.
 4. When nothing matches, I'm told every filter whose removal alone would find something, and no other.
 5. Paging shows me each matching product exactly once, in the order that I asked for.
 6. Stepping back, or restoring a saved selection, gives me exactly the filters that I had.
-7. The catalog that I opened never changes under me, and no other session changes my results.
+7. The catalog that I opened never changes under me, nor do its facets, their `match` or their order, and no other session changes my results.
 8. Sessions on older snapshots never keep out a catalog that would load without them.
 9. A reload that fails never expires a session on the newest snapshot.
-10. A blank line never changes or ends my session.
+10. A blank line that's within the limits on any line, of 1,024 bytes and 30 seconds, never changes or ends my session.
+11. What's proved for category, color, size and price is proved for the shop's own facets too.
 
 ## Other rules
 - A product with no variants is accepted, and never matches.
-- A variant with no color, or no size, matches only while that facet has no filter.
+- A variant with no value in a facet matches only while that facet has no filter.
+- A variant has its product's `attributes`, except in a facet that it names itself, even with an empty list.
 - A file is refused if it has an unknown field, or two products with the same id. It may repeat a SKU.
-- A category, a color or a size is 1 to 500 bytes, with no ASCII control characters and no space at either end. It's compared exactly, so `Red` and `red` are two choices. Only a command's first word ignores case.
-- `COUNTS` lists choices in the order that the file first mentions them, and price bands from the lowest. It includes those whose count is 0.
-- A second choice in a facet widens the search, and its count is the total after adding it. So once red is selected, blue shows the number that are red *or* blue.
+- A file is refused if `attributes` names a facet that isn't in `facets`, or if `choice_order` names price or an unknown facet, or repeats a value. That goes for an empty list too.
+- A category, a color, a size or a value in `attributes` or `choice_order` is 1 to 500 bytes, with no ASCII control characters and no space at either end. It's compared exactly, so `Red` and `red` are two choices. Only a command's first word ignores case.
+- `COUNTS` lists a facet's choices that are in `choice_order` first, and the rest in the order that the file first mentions them, taking a product's values before its variants'. Price bands go from the lowest. It includes choices whose count is 0, even one that no variant ends up with, but no value that only `choice_order` mentions.
+- A second choice widens the search in an `any` facet, and narrows it in an `all` facet. Its count is the total after adding it. So once red is selected, blue shows the number that are red *or* blue.
+- A request that's otherwise well formed gets `not_open` or `expired` whatever word it gives as a facet, even one that no facet could be called. `COUNTS` with two words always gets `bad_arguments`.
 - A selected choice's count is the current total, since adding it again changes nothing.
 - Names are sorted by their lower-case form's code points, and then by id. Equal prices go by name, in both directions. Of a product's equally cheap variants, the file's first is shown.
 - A page after the last is empty, and isn't an error.
