@@ -154,15 +154,21 @@ fn Block.matching(self, filters: [Choice]) -> Dense {
 
   var matching = Dense.empty(@layer_count)
   matching.add_all(@variants)
-  for at, facet in Facet.all {
-    invariant every layer: Int, lane: Int {
-      matching.holds(layer, lane)
-        == (is_variant(@products, layer, lane) and every done: Facet {
-          Int(done) >= at or passes(@products[lane].variants[layer], filters, done)
-        })
+  var applied = List<Facet>()
+  for at, filter in filters {
+    invariant every facet: Facet {
+      applied.has(facet) == meaning.has_filter_on(filters[..at], facet)
     }
 
-    if products.restricts(filters, facet) { matching.intersect(@allowed_by(filters, facet)) }
+    invariant every layer: Int, lane: Int {
+      matching.holds(layer, lane)
+        == (is_variant(@products, layer, lane)
+          and every facet in applied { passes(@products[lane].variants[layer], filters, facet) })
+    }
+
+    if applied.has(filter.facet) { continue }
+    applied.push(filter.facet)
+    matching.intersect(@allowed_by(filters, filter.facet))
   }
 
   matching

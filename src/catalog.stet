@@ -21,6 +21,7 @@ pub type Catalog {
   in_file_order: ProofOnly<List<Product>>,
 }
   // **Loading.** The index has each of the file's products once, just as the file describes it.
+  claim @names.facets == @file.all_facets()
   claim is_permutation(@index.products(), @in_file_order)
   claim @in_file_order.size == @file.products.size and every at, product in @in_file_order {
     is_loaded_product(product, @file.products[at], @file.price_bands, @names)
@@ -52,13 +53,13 @@ spec fn is_loaded_variant(
   variant.sku == entry.sku
     and variant.price == entry.price
     and (every choice in variant.choices {
-      any value: Text {
-        names.calls(choice, value) and has_value(product, entry, bands, choice.facet, value)
+      any facet: Text, value: Text {
+        names.spells(choice, facet, value) and has_value(product, entry, bands, facet, value)
       }
     })
-    and every facet: Facet, value: Text {
+    and every facet: Text, value: Text {
       if has_value(product, entry, bands, facet, value) {
-        any choice in variant.choices { choice.facet == facet and names.calls(choice, value) }
+        any choice in variant.choices { names.spells(choice, facet, value) }
       }
     }
 }
@@ -90,7 +91,8 @@ pub fn parse(source: [u8]) -> Catalog fails json.Error {
   file = json.decode_strict<CatalogFile>(source)
   check_ids(file.products)
 
-  var names = Names(catalog_file.band_names(file.price_bands)), products = List<Product>()
+  var names = Names(file.all_facets(), catalog_file.band_names(file.price_bands))
+  var products = List<Product>()
   ranks = ranks_by_name(file.products)
   for at, entry in file.products {
     invariant products.size == at and has_bands(names, file.price_bands)
@@ -181,7 +183,7 @@ fn ranks_by_name(entries: [ProductEntry]) -> List<Int> {
 // A band's number is its position, since the bands are named before any product is loaded.
 spec fn has_bands(names: Names, bands: [Cents]) -> Bool {
   bands.size < 1 << 32 and every choice: Choice {
-    if choice.facet is :price and choice.number <= bands.size {
+    if choice.facet == products.price_facet and choice.number <= bands.size {
       any name: Text {
         names.calls(choice, name) and name == catalog_file.band_name(bands, choice.number)
       }
@@ -194,7 +196,7 @@ fn to_product(entry: ProductEntry, rank: Int, bands: BandStarts, edit names: Nam
   claim is_loaded_product(result, entry, bands, names) and result.rank == rank
   claim names.extends(old names)
 
-  category = names.add(:category, entry.category)
+  category = names.add(products.category_facet, entry.category)
   var variants = List<Variant>()
   for at, variant in entry.variants {
     invariant names.extends(old names) and names.calls(category, entry.category)
@@ -202,10 +204,14 @@ fn to_product(entry: ProductEntry, rank: Int, bands: BandStarts, edit names: Nam
       is_loaded_variant(loaded, entry, entry.variants[done], bands, names)
     }
 
-    band = Choice { facet: :price, number: u32(catalog_file.band_of(bands, variant.price)) }
+    band = Choice {
+      facet: products.price_facet,
+      number: u32(catalog_file.band_of(bands, variant.price)),
+    }
+
     var choices: List<Choice> = [category, band]
-    if variant.color is some(color) { choices.push(names.add(:color, color)) }
-    if variant.size is some(size) { choices.push(names.add(:size, size)) }
+    if variant.color is some(color) { choices.push(names.add(products.color_facet, color)) }
+    if variant.size is some(size) { choices.push(names.add(products.size_facet, size)) }
     variants.push(Variant { sku: variant.sku, price: variant.price, choices })
   }
 

@@ -12,17 +12,17 @@ fn fault_after(before: Str, after: Str) -> Text? {
 
 test "choices are in the file's order, and price bands rise" {
   catalog = parse(shop)
-  expect names_in(catalog, :category) == ["tops", "shoes", "home"]
-  expect names_in(catalog, :color) == ["red", "navy blue", "black"]
-  expect names_in(catalog, :size) == ["S", "M", "L"]
-  expect names_in(catalog, :price) == ["0-1999", "2000-4999", "5000+"]
+  expect names_in(catalog, products.category_facet) == ["tops", "shoes", "home"]
+  expect names_in(catalog, products.color_facet) == ["red", "navy blue", "black"]
+  expect names_in(catalog, products.size_facet) == ["S", "M", "L"]
+  expect names_in(catalog, products.price_facet) == ["0-1999", "2000-4999", "5000+"]
 }
 
 test "a name is found only in its own facet, and only as it's spelled" {
   names = parse(shop).names
-  expect names.find(:color, "navy blue") == Choice { facet: :color, number: 1 }
-  expect names.find(:size, "red") is none
-  expect names.find(:color, "Red") is none
+  expect names.find("color", "navy blue") == Choice { facet: products.color_facet, number: 1 }
+  expect names.find("size", "red") is none
+  expect names.find("color", "Red") is none
 }
 
 test "a band includes its lowest price, and not the next band's" {
@@ -31,7 +31,7 @@ test "a band includes its lowest price, and not the next band's" {
 }
 
 test "a catalog may be empty" {
-  expect names_in(parse(`{"price_bands": [], "products": []}`), :price) == ["0+"]
+  expect names_in(parse(`{"price_bands": [], "products": []}`), products.price_facet) == ["0+"]
 }
 
 test "a bad file is refused, with the place of the fault" {

@@ -2,8 +2,8 @@
 part proofs/catalog_file
 
 import json { Json }
-import ./names { NamedChoice }
-import ./products { Cents, Facet }
+import ./names { NamedChoice, NamedFacet }
+import ./products { Cents }
 
 pub const max_label_size = 500
 
@@ -29,6 +29,18 @@ fn is_label(text: Str) -> Bool {
 
 fn is_rising(starts: [Cents]) -> Bool {
   not starts.has(0) and every i in 1..starts.size { starts[i - 1] < starts[i] }
+}
+
+// ## Facets
+
+// Returns the facets in the order that COUNTS lists them.
+pub fn CatalogFile.all_facets(self) -> List<NamedFacet> {
+  [
+    NamedFacet { name: "category" },
+    NamedFacet { name: "color" },
+    NamedFacet { name: "size" },
+    NamedFacet { name: "price" },
+  ]
 }
 
 // ## Price bands
@@ -77,14 +89,15 @@ pub spec fn has_value(
   product: ProductEntry,
   variant: VariantEntry,
   starts: [Cents],
-  facet: Facet,
+  facet: Text,
   value: Text,
 ) -> Bool {
   match facet {
-    :category => product.category == value
-    :color => variant.color == value
-    :size => variant.size == value
-    :price => band_name(starts, starts.count(start => start <= variant.price)) == value
+    "category" => product.category == value
+    "color" => variant.color == value
+    "size" => variant.size == value
+    "price" => band_name(starts, starts.count(start => start <= variant.price)) == value
+    else => false
   }
 }
 

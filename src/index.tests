@@ -1,10 +1,10 @@
 import ./model { Pick }
 import ./products { Variant }
 
-const red = Choice { facet: :color, number: 0 }
-const blue = Choice { facet: :color, number: 1 }
-const small = Choice { facet: :size, number: 0 }
-const large = Choice { facet: :size, number: 1 }
+const red = Choice { facet: products.color_facet, number: 0 }
+const blue = Choice { facet: products.color_facet, number: 1 }
+const small = Choice { facet: products.size_facet, number: 0 }
+const large = Choice { facet: products.size_facet, number: 1 }
 
 fn product_with(variants: [List<Choice>]) -> Product {
   Product {

@@ -41,6 +41,19 @@ test "a client opens the catalog before it searches, and opening it again starts
   })
 }
 
+test "only an open session can tell that a facet is unknown" {
+  with_server(() => {
+    requests = ["ADD weight 5", "REMOVE Weight! 5", "COUNTS weight"]
+    for request in requests { expect send("a", request) == `{"error":"not_open"}` }
+
+    _ = send("a", "OPEN")
+    for request in requests { expect send("a", request) == `{"error":"bad_arguments"}` }
+
+    for edition in 1..=3 { publish(red_boots(edition)) }
+    for request in requests { expect send("a", request) == `{"error":"expired"}` }
+  })
+}
+
 test "opening the same snapshot again drops the history and the saved selections" {
   with_server(() => {
     opened = send("a", "OPEN")

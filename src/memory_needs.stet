@@ -2,21 +2,21 @@
 // search's own memory is left out, since no connection holds that while it waits for its client.
 import ./names { Names }
 import ./pages { max_page_size, PageSize }
-import ./products { Choice, Facet, Product }
+import ./products { Choice, Facet, max_facets, Product }
 
 const row_overhead = 80  // bytes of JSON in a row, apart from its texts
 const copies = 4         // the row itself, a buffer that grows by doubling, and the finished line
 
 // One snapshot's needs, in bytes.
 pub type MemoryNeeds {
-  facets: [Int; 4],
+  facets: [Int; max_facets],
   largest_listings: List<Int>,  // a full page of them, largest first
 }
 
 pub fn MemoryNeeds.new(all: [Product], names: Names) -> MemoryNeeds {
-  var facets = [0; 4]
-  for facet in Facet.all {
-    facets[Int(facet)] = for_choices(names.choices_of(facet), names)
+  var facets = [0; max_facets]
+  for facet in names.all_facets() {
+    facets[facet.number] = for_choices(names.choices_of(facet), names)
   }
 
   MemoryNeeds {
@@ -30,7 +30,7 @@ pub fn MemoryNeeds.new(all: [Product], names: Names) -> MemoryNeeds {
 }
 
 pub fn MemoryNeeds.for_counts(self, facets: [Facet]) -> Int {
-  add_up(facets.map(facet => @facets[Int(facet)]))
+  add_up(facets.map(facet => @facets[facet.number]))
 }
 
 pub fn MemoryNeeds.for_page(self, size: PageSize) -> Int {
@@ -47,7 +47,9 @@ pub fn for_status(filters: [Choice], names: Names) -> Int {
 fn for_choices(choices: [Choice], names: Names) -> Int {
   proved require names.knows_all(choices)
 
-  add_up(choices.map(choice => copies * (row_overhead + names.name_of(choice).size)))
+  add_up(choices.map(choice => {
+    copies * (row_overhead + names.facet_name(choice.facet).size + names.name_of(choice).size)
+  }))
 }
 
 fn for_listing(product: Product) -> Int {

@@ -2,6 +2,13 @@
 import random
 import ./products { Choice, Facet, Product, Variant }
 
+const facets: List<Facet> = [
+  products.category_facet,
+  products.color_facet,
+  products.size_facet,
+  products.price_facet,
+]
+
 // There are few choices, so that random products and filters often share them.
 pub type ChoiceNumber = u32 where it < 4
 pub data Pick { facet: Facet, number: ChoiceNumber }
@@ -30,7 +37,7 @@ pub fn random_products(seed: u64, count: u8) -> List<Product> {
 
 fn random_variant(edit rng: random.Rng, sku: Str) -> Variant {
   var choices = List<Choice>()
-  for facet in Facet.all {
+  for facet in facets {
     if rng.below(8) > 0 { choices.push(Choice { facet, number: u32(rng.below(3)) }) }
   }
 
@@ -38,7 +45,7 @@ fn random_variant(edit rng: random.Rng, sku: Str) -> Variant {
 }
 
 pub fn matching_variants(product: Product, filters: [Choice]) -> List<Variant> {
-  product.variants.filter(variant => Facet.all.all(facet => {
+  product.variants.filter(variant => facets.all(facet => {
     wanted = filters.filter(filter => filter.facet == facet)
     wanted.is_empty() or wanted.any(filter => variant.choices.has(filter))
   }))

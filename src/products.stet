@@ -1,9 +1,17 @@
-// Products as the search sees them. A facet's values are numbered here, and catalog.stet has their
-// names.
-import json { Json }
+// Products as the search sees them. Facets and their values are numbered here, and names.stet has
+// their names.
 
-pub type Facet = category | color | size | price
-pub Facet is Json
+pub const max_facets = 4
+
+// `number` is the facet's position among those of its snapshot.
+pub data Facet { number: FacetNumber }
+pub type FacetNumber = u8 where it < max_facets
+
+// Every snapshot begins with these.
+pub const category_facet = Facet { number: 0 }
+pub const color_facet = Facet { number: 1 }
+pub const size_facet = Facet { number: 2 }
+pub const price_facet = Facet { number: 3 }
 
 // One value of one facet, such as the color red. A choice that's been selected is called a filter.
 pub data Choice { facet: Facet, number: u32 }

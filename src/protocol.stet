@@ -4,7 +4,6 @@ must not panic
 import json { Json }
 import ./names { NamedChoice }
 import ./pages { Order, PageNumber, PageSize }
-import ./products { Facet }
 import ./refusal { Refusal }
 import ./selection { SavedName }
 
@@ -22,7 +21,8 @@ pub type Change =
   | restore(SavedName)
   | forget(SavedName)
 
-pub type Query = status | counts(List<Facet>) | page(PageRequest)
+// Only the session's snapshot can tell whether a facet's name is right.
+pub type Query = status | counts(facet: Text?) | page(PageRequest)
 
 pub data PageRequest { order: Order, number: PageNumber, size: PageSize }
 
@@ -55,7 +55,7 @@ fn parse_command(text: Str) -> Request {
     "RESTORE" => :change(:restore(parse_name(rest)))
     "FORGET" => :change(:forget(parse_name(rest)))
     "STATUS" => without_arguments(rest, :query(:status))
-    "COUNTS" => :query(:counts(if rest.is_empty() { Facet.all } else { [parse_facet(rest)] }))
+    "COUNTS" => :query(:counts(parse_facet(rest)))
     "PAGE" => :query(:page(parse_page(rest) else fail Refusal.bad_arguments))
     else => fail Refusal.unknown_command
   }
@@ -65,7 +65,7 @@ fn parse_command(text: Str) -> Request {
 fn parse_choice(text: Str) -> NamedChoice {
   (facet, value) = split_word(text)
   if value.is_empty() { fail Refusal.bad_arguments }
-  NamedChoice { facet: parse_facet(facet), value }
+  NamedChoice { facet, value }
 }
 
 fn parse_page(text: Str) -> PageRequest? {
@@ -80,7 +80,11 @@ fn parse_page(text: Str) -> PageRequest? {
 
 fn parse_name(text: Str) -> SavedName { SavedName.of(text) else fail Refusal.bad_arguments }
 
-fn parse_facet(name: Str) -> Facet { Facet.from_name(name) else fail Refusal.bad_arguments }
+// Returns none if no facet is named.
+fn parse_facet(text: Str) -> Text? {
+  if text.has(' ') { fail Refusal.bad_arguments }
+  if text.is_empty() { none } else { text }
+}
 
 fn without_arguments(rest: Str, take request: Request) -> Request {
   if not rest.is_empty() { fail Refusal.bad_arguments }
@@ -95,7 +99,7 @@ fn split_word(text: Str) -> (Str, Str) {
 
 // ## Replies
 
-pub data Suggestion { facet: Facet, value: Text, total: Int }
+pub data Suggestion { facet: Text, value: Text, total: Int }
 
 pub data Status is Json {
   snapshot: Text,
@@ -105,7 +109,7 @@ pub data Status is Json {
 }
 
 // `count` is none if the choice can't be added.
-pub data ChoiceCount { facet: Facet, value: Text, count: Int?, selected: Bool }
+pub data ChoiceCount { facet: Text, value: Text, count: Int?, selected: Bool }
 pub ChoiceCount is Json { writes_null = true }
 
 pub data Counts is Json { total: Int, choices: List<ChoiceCount> }

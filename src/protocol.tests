@@ -1,19 +1,17 @@
 import ./catalog_file { Label }
 
-const navy_blue = NamedChoice { facet: :color, value: "navy blue" }
+const navy_blue = NamedChoice { facet: "color", value: "navy blue" }
 
 expect parse("ADD color navy blue") == :change(:add(navy_blue))
 expect parse("  remove  color  navy blue ") == :change(:remove(navy_blue))
 
-test "any value that the file allows can be selected, just as it's spelled" (
-  facet: Facet,
-  text: Text,
-) {
+test "any value that the file allows can be selected, just as it's spelled" (text: Text) {
+  facet = each("category", "color", "size", "price")
   odd = each("", "  ", "\t", "\r", "\u{a0}", "\u{2028}", "\u{feff}", "\"", "\\")
   value = Label.of(each(odd + text, text + odd, "a{odd}{text}b")) else return
   expect not value.contains("\n")
-  expect parse("ADD {facet.name} {value}") == :change(:add(NamedChoice { facet, value }))
-  expect parse("REMOVE {facet.name} {value}") == :change(:remove(NamedChoice { facet, value }))
+  expect parse("ADD {facet} {value}") == :change(:add(NamedChoice { facet, value }))
+  expect parse("REMOVE {facet} {value}") == :change(:remove(NamedChoice { facet, value }))
 }
 
 test "a command with the wrong arguments is refused" {
@@ -23,9 +21,8 @@ test "a command with the wrong arguments is refused" {
     "CLEAR x",
     "ADD",
     "ADD color",
-    "ADD weight 5",
     "REMOVE size",
-    "COUNTS weight",
+    "COUNTS color size",
     "BACK 2",
     "SAVE",
     "RESTORE {"x".repeat(101)}",

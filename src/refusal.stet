@@ -2,7 +2,7 @@
 pub type Refusal =
   | blank_line        // The line is empty, or has only spaces and tabs.
   | unknown_command   // The line isn't blank, and doesn't begin with a command.
-  | bad_arguments     // An argument is missing, extra, malformed or out of range.
+  | bad_arguments     // An argument is missing, extra, malformed, out of range or an unknown facet.
   | not_open          // The client hasn't sent OPEN.
   | expired           // The session's snapshot is too old, so the client has to send OPEN again.
   | no_such_choice    // The snapshot has no such value for that facet.

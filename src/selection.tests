@@ -1,4 +1,4 @@
-fn color(number: Int) -> Choice { Choice { facet: :color, number: u32(number) } }
+fn color(number: Int) -> Choice { Choice { facet: products.color_facet, number: u32(number) } }
 
 test "a full selection refuses a new filter, but not one that it has" {
   var selection = Selection()

@@ -119,25 +119,28 @@ pub fn Session.apply(edit self, change: Change) fails Refusal {
 
 // ## Replies
 
-pub fn Session.memory_to_answer(self, query: Query) -> Int {
+pub fn Session.memory_to_answer(self, query: Query) -> Int fails Refusal {
   match query {
     :status => memory_needs.for_status(@selection.filters, @catalog.names)
-    :counts(facets) => @catalog.memory_needs.for_counts(facets)
+    :counts(facet) => @catalog.memory_needs.for_counts(@facets_to_count(facet))
     :page(request) => @catalog.memory_needs.for_page(request.size)
   }
 }
 
 // Returns the reply's JSON.
-pub fn Session.answer(self, query: Query) -> Text {
-  claim match query {
-    :status => json.spells(result, @status())
-    :counts(facets) => json.spells(result, @counts(facets))
-    :page(request) => json.spells(result, @page(request))
+pub fn Session.answer(self, query: Query) -> Text fails Refusal {
+  claim fails == (query is :counts(some(name)) and @catalog.names.find_facet(name) is none)
+  claim if succeeds {
+    match query {
+      :status => json.spells(result, @status())
+      :counts(facet) => json.spells(result, @counts(@facets_to_count(facet)))
+      :page(request) => json.spells(result, @page(request))
+    }
   }
 
   match query {
     :status => json.encode(@status())
-    :counts(facets) => json.encode(@counts(facets))
+    :counts(facet) => json.encode(@counts(@facets_to_count(facet)))
     :page(request) => json.encode(@page(request))
   }
 }
@@ -166,9 +169,7 @@ spec fn Session.found_without(self, filter: Choice) -> Int {
 }
 
 spec fn Session.suggests(self, row: Suggestion, filter: Choice) -> Bool {
-  row.facet == filter.facet
-    and @catalog.names.calls(filter, row.value)
-    and row.total == @found_without(filter)
+  @catalog.names.spells(filter, row.facet, row.value) and row.total == @found_without(filter)
 }
 
 // **Suggestions.** When nothing matches, each filter whose removal would find something is named
@@ -193,21 +194,36 @@ fn Session.suggestions(self) -> List<Suggestion> {
 
   removals = @catalog.index.helpful_removals(@selection.filters)
   removals.sorted_by(removal => -removal.total).map(removal => Suggestion {
-    facet: removal.filter.facet,
+    facet: @catalog.names.facet_name(removal.filter.facet),
     value: @catalog.names.name_of(removal.filter),
     total: removal.total,
   })
 }
 
 spec fn Session.lists(self, row: ChoiceCount, choice: Choice) -> Bool {
-  row.facet == choice.facet
-    and @catalog.names.calls(choice, row.value)
+  @catalog.names.spells(choice, row.facet, row.value)
     and row.selected == @selection.filters.has(choice)
 }
 
+// Returns the facet that has this name, or every facet if there's no name.
+fn Session.facets_to_count(self, name: Text?) -> List<Facet> fails Refusal {
+  claim if succeeds {
+    if name is some(asked) {
+      result.size == 1 and @catalog.names.calls_facet(result[0], asked)
+    } else {
+      result == @catalog.names.all_facets()
+    }
+  }
+
+  if name is some(asked) { [@find_facet(asked)] } else { @catalog.names.all_facets() }
+}
+
 fn Session.counts(self, facets: [Facet]) -> Counts {
+  proved require @catalog.names.has_facets(facets)
   claim result.total == @found()
-  claim every row in result.choices { @is_exact(row) and facets.has(row.facet) }
+  claim every row in result.choices {
+    @is_exact(row) and any facet in facets { @catalog.names.calls_facet(facet, row.facet) }
+  }
 
   // No choice is left out, and there's no room to list one twice.
   claim result.choices.size == facets.sum(facet => @catalog.names.count(facet))
@@ -224,7 +240,11 @@ fn Session.counts(self, facets: [Facet]) -> Counts {
 }
 
 fn Session.choice_counts(self, facet: Facet) -> List<ChoiceCount> {
-  claim every row in result { @is_exact(row) and row.facet == facet }
+  proved require @catalog.names.has_facet(facet)
+  claim every row in result {
+    @is_exact(row) and @catalog.names.calls_facet(facet, row.facet)
+  }
+
   claim result.size == @catalog.names.count(facet)
   claim every choice: Choice {
     if choice.facet == facet and choice.number < result.size {
@@ -236,7 +256,7 @@ fn Session.choice_counts(self, facet: Facet) -> List<ChoiceCount> {
   proof @catalog.names_its_choices(facet)
   counts = @catalog.index.counts(@selection.filters, facet, choices.size)
   choices.map(choice => ChoiceCount {
-    facet,
+    facet: @catalog.names.facet_name(facet),
     value: @catalog.names.name_of(choice),
     count: if @selection.can_add(choice) { counts[choice.number] } else { none },
     selected: @selection.filters.has(choice),
@@ -299,12 +319,20 @@ fn Session.page(self, request: PageRequest) -> Page {
   }
 }
 
+fn Session.find_facet(self, name: Str) -> Facet {
+  @catalog.names.find_facet(name) else fail Refusal.bad_arguments
+}
+
 fn Session.find(self, choice: NamedChoice) -> Choice {
+  _ = @find_facet(choice.facet)  // An unknown facet has its own refusal.
   @catalog.names.find(choice.facet, choice.value) else fail Refusal.no_such_choice
 }
 
 fn Session.named(self, choice: Choice) -> NamedChoice {
   proved require @catalog.names.knows(choice)
 
-  NamedChoice { facet: choice.facet, value: @catalog.names.name_of(choice) }
+  NamedChoice {
+    facet: @catalog.names.facet_name(choice.facet),
+    value: @catalog.names.name_of(choice),
+  }
 }

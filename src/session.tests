@@ -40,6 +40,9 @@ test "a repeated or refused filter changes nothing" {
   expect session.send("ADD color red") == before
   expect session.send("ADD color green") fails Refusal.no_such_choice
   expect session.send("REMOVE color black") fails Refusal.not_selected
+  expect session.send(
+    each("ADD weight 5", "REMOVE Color red", "COUNTS weight")
+  ) fails Refusal.bad_arguments
   expect session.send("STATUS") == before
 }
 
@@ -72,8 +75,7 @@ test "every count is the total that selecting its choice gives" (clicks: List<u8
     expect choices.size == 12
 
     choice = choices[Int(click) % choices.size]
-    expect session.ask("ADD {choice.facet.name} {choice.value}", "total")
-      == json.encode(choice.count)
+    expect session.ask("ADD {choice.facet} {choice.value}", "total") == json.encode(choice.count)
   }
 }
 
