@@ -5,7 +5,9 @@ import codec
 import json
 import sha256
 import unicode
-import ./catalog_file { BandStarts, CatalogFile, has_value, ProductEntry, VariantEntry }
+import ./catalog_file {
+  Attributes, BandStarts, CatalogFile, gives, has_value, ProductEntry, Values, VariantEntry,
+}
 import ./index { Index }
 import ./meaning { is_named_before, is_ranked_by_name, match_count }
 import ./memory_needs { MemoryNeeds }
@@ -42,7 +44,7 @@ spec fn is_loaded_product(
     }
 }
 
-// A variant's choices are its own category, color, size and band, with none added or left out.
+// A variant's choices are the values that the file gives it, with none added or left out.
 spec fn is_loaded_variant(
   variant: Variant,
   product: ProductEntry,
@@ -83,13 +85,15 @@ pub fn version_of(source: [u8]) -> Text { codec.hex(sha256.sha256(source)[..8]) 
 pub fn parse(source: [u8]) -> Catalog fails json.Error {
   claim if succeeds { json.decode_strict<CatalogFile>(source) == result.file }
 
-  // A file that's well formed is refused only for repeating an id.
+  // A file that's well formed is refused only for repeating an id, or for a fault in its facets.
   claim if json.decode_strict<CatalogFile>(source) returns read_file {
-    succeeds == read_file.products.all_distinct(entry => entry.id)
+    succeeds
+      == (read_file.products.all_distinct(entry => entry.id) and read_file.has_sound_facets())
   }
 
-  file = json.decode_strict<CatalogFile>(source)
+  file = json.decode_strict<CatalogFile>(source) catch e { fail catalog_file.naming_the_facet(e) }
   check_ids(file.products)
+  file.check_facets()
 
   var names = Names(file.all_facets(), catalog_file.band_names(file.price_bands))
   var products = List<Product>()
@@ -131,8 +135,7 @@ fn check_ids(entries: [ProductEntry]) {
     }
 
     if not seen.add(entry.id) {
-      fault = json.Error { path: "products[{at}].id", reason: "is the id of an earlier product" }
-      fail fault.with_logged_path("products[{at}].id")
+      fail catalog_file.fault("products[{at}].id", "is the id of an earlier product")
     }
   }
 }
@@ -197,6 +200,7 @@ fn to_product(entry: ProductEntry, rank: Int, bands: BandStarts, edit names: Nam
   claim names.extends(old names)
 
   category = names.add(products.category_facet, entry.category)
+  common = to_choices(entry.attributes, edit names)
   var variants = List<Variant>()
   for at, variant in entry.variants {
     invariant names.extends(old names) and names.calls(category, entry.category)
@@ -212,8 +216,44 @@ fn to_product(entry: ProductEntry, rank: Int, bands: BandStarts, edit names: Nam
     var choices: List<Choice> = [category, band]
     if variant.color is some(color) { choices.push(names.add(products.color_facet, color)) }
     if variant.size is some(size) { choices.push(names.add(products.size_facet, size)) }
+    choices.append(inherited(common, variant.attributes, names))
+    choices.append(to_choices(variant.attributes, edit names))
     variants.push(Variant { sku: variant.sku, price: variant.price, choices })
   }
 
   Product { id: entry.id, name: entry.name, rank, variants }
+}
+
+fn to_choices(attributes: Attributes, edit names: Names) -> List<Choice> {
+  proved require catalog_file.are_declared(attributes, names.facets)
+  claim names.extends(old names)
+
+  var choices = List<Choice>()
+  for name, values in attributes {
+    facet = names.find_facet(name) else panic("the file's facets have been checked")
+    choices.append(choices_in(facet, values, edit names))
+  }
+
+  choices
+}
+
+fn choices_in(facet: Facet, values: Values, edit names: Names) -> List<Choice> {
+  claim names.extends(old names)
+
+  match values {
+    :one(label) => [names.add(facet, label)]
+    :many(labels) => {
+      var choices = List<Choice>()
+      for label in labels { choices.push_unique(names.add(facet, label)) }
+
+      choices
+    }
+  }
+}
+
+// A variant has its product's choices, except in a facet that it names itself.
+fn inherited(common: [Choice], own: Attributes, names: Names) -> List<Choice> {
+  proved require names.knows_all(common)
+
+  common.filter(choice => not own.has(names.facet_name(choice.facet)))
 }

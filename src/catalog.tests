@@ -1,4 +1,4 @@
-import ./samples { shop }
+import ./samples { outfitter, shop }
 
 fn names_in(catalog: Catalog, facet: Facet) -> List<Text> {
   catalog.names.choices_of(facet).map(choice => copy catalog.names.name_of(choice))
@@ -56,4 +56,56 @@ test "a name may hold any ASCII character but a control character" {
 test "the version changes with the contents" {
   expect parse(shop).version == parse(shop).version
   expect parse(shop).version != parse(shop.replace("800", "801")).version
+}
+
+// ## The shop's own facets
+
+// Returns what the log says of the outfitter's file, once `before` is replaced by `after`.
+fn complaint_after(before: Str, after: Str) -> Text? {
+  expect outfitter.contains(before)
+  _ = parse(outfitter.replace(before, after)) catch e { return "{e}" }
+  none
+}
+
+fn with_more_facets(added: [Text]) -> Text? {
+  complaint_after(
+    `}],` + "\n",
+    `},` + added.map(name => `{"name":"` + name + `"}`).join(",") + "],",
+  )
+}
+
+test "a facet's name is short, plain and not another facet's" {
+  expect with_more_facets([each("a", "0", "_", "x".repeat(32))]) is none
+  expect with_more_facets([each("", "Brand", "a b", "a-b", "é", "x".repeat(33))])
+    == `"facets[3].name": must be 1 to 32 lower-case ASCII letters, digits or underscores`
+  expect with_more_facets([each("category", "color", "size", "price", "brand")])
+    == `"facets[3].name": is the name of another facet`
+}
+
+test "a shop may have 32 facets of its own" {
+  expect with_more_facets(List.filled_by(29, n => "f{n}")) is none
+  expect with_more_facets(List.filled_by(30, n => "f{n}"))
+    == `"facets": must have at most 32 facets`
+}
+
+test "attributes are only for the shop's own facets" {
+  name = each("fit", "color", "price", "Brand")
+  attributes = `"attributes":{"` + name + `":` + each(`"slim"`, "[]") + "},"
+  expect complaint_after(`"id":"mug",`, `"id":"mug",` + attributes)
+    == `"products[3].attributes": names ` + name + ", which isn't in facets"
+  expect complaint_after(`"sku":"mug",`, `"sku":"mug",` + attributes)
+    == `"products[3].variants[0].attributes": names ` + name + ", which isn't in facets"
+}
+
+test "an attribute's value follows the rules for a color" {
+  value = each(`""`, "7", "null", "\{}", `" Acme"`, `["Acme",""]`, "[7]", `[["Acme"]]`)
+  complaint = complaint_after(`"brand":"Acme"`, `"brand":` + value) else panic("it was accepted")
+  expect complaint.starts_with(`"products[0].attributes.brand`)
+}
+
+test "a list may have 50 values, and a repeat counts once" {
+  values = List.filled_by(50, n => "m{n}")
+  expect complaint_after(`["wool","nylon"]`, json.encode(each(values, values + values))) is none
+  expect complaint_after(`["wool","nylon"]`, json.encode(values + ["wool"]))
+    == `"products[1].attributes.material": must have at most 50 values`
 }

@@ -3,22 +3,53 @@ part proofs/catalog_file
 
 import json { Json }
 import ./names { NamedChoice, NamedFacet }
-import ./products { Cents }
+import ./products { Cents, max_own_facets }
 
 pub const max_label_size = 500
+const max_values = 50
 
 // A client has to be able to send a label back, as the end of a line.
 pub type Label = Text
   where is_label(it),
     "must be 1 to 500 bytes, with no control characters and no space at either end"
 
-pub data VariantEntry { sku: Text, price: Cents, color: Label? = none, size: Label? = none }
-pub data ProductEntry { id: Text, name: Text, category: Label, variants: List<VariantEntry> }
+// A repeat counts once.
+pub type Labels = List<Label>
+  where it.size <= max_values or Set.of(it).size <= max_values, "must have at most 50 values"
+
+pub type Values = one(Label) | many(Labels)
+pub Values is Json { tag = :untagged }
+
+// The values in some of the shop's own facets, by the facet's name.
+pub type Attributes = Map<Text, Values>
+
+pub data VariantEntry {
+  sku: Text,
+  price: Cents,
+  color: Label? = none,
+  size: Label? = none,
+  attributes: Attributes = Map(),
+}
+
+pub data ProductEntry {
+  id: Text,
+  name: Text,
+  category: Label,
+  attributes: Attributes = Map(),
+  variants: List<VariantEntry>,
+}
+
+pub type OwnFacets = List<NamedFacet> where it.size <= max_own_facets, "must have at most 32 facets"
 
 // The prices at which one band ends and the next begins. The first band begins at 0.
 pub type BandStarts = List<Cents> where is_rising(it), "must be above 0 and in rising order"
 
-pub data CatalogFile { price_bands: BandStarts, products: List<ProductEntry> }
+pub data CatalogFile {
+  price_bands: BandStarts,
+  facets: OwnFacets = [],
+  products: List<ProductEntry>,
+}
+
 pub CatalogFile is Json
 
 fn is_label(text: Str) -> Bool {
@@ -40,7 +71,71 @@ pub fn CatalogFile.all_facets(self) -> List<NamedFacet> {
     NamedFacet { name: "color" },
     NamedFacet { name: "size" },
     NamedFacet { name: "price" },
-  ]
+  ] + @facets
+}
+
+// ## Rules between the file's parts
+
+pub spec fn are_declared(attributes: Attributes, facets: [NamedFacet]) -> Bool {
+  every name, _ in attributes {
+    any facet in facets { facet.name == name }
+  }
+}
+
+pub spec fn ProductEntry.uses_only(self, facets: [NamedFacet]) -> Bool {
+  are_declared(@attributes, facets)
+    and every variant in @variants { are_declared(variant.attributes, facets) }
+}
+
+// No two facets have the same name, and all attributes are for the shop's own facets.
+pub spec fn CatalogFile.has_sound_facets(self) -> Bool {
+  @all_facets().all_distinct(facet => facet.name)
+    and every product in @products { product.uses_only(@facets) }
+}
+
+pub fn CatalogFile.check_facets(self) fails json.Error {
+  claim succeeds == @has_sound_facets()
+
+  all = @all_facets()
+  for at, facet in all {
+    if all[..at].any(earlier => earlier.name == facet.name) {
+      fail fault("facets[{at - 4}].name", "is the name of another facet")
+    }
+  }
+
+  for at, product in @products {
+    if undeclared(product.attributes, @facets) is some(name) {
+      fail fault("products[{at}].attributes", "names {name}, which isn't in facets")
+    }
+
+    for n, variant in product.variants {
+      if undeclared(variant.attributes, @facets) is some(name) {
+        fail fault("products[{at}].variants[{n}].attributes", "names {name}, which isn't in facets")
+      }
+    }
+  }
+}
+
+// Returns the first name that isn't that of one of the facets.
+fn undeclared(attributes: Attributes, facets: [NamedFacet]) -> Text? {
+  claim (result is none) == are_declared(attributes, facets)
+
+  for name, _ in attributes {
+    if not facets.any(facet => facet.name == name) { return name }
+  }
+
+  none
+}
+
+pub fn fault(path: LogLine, reason: LogLine) -> json.Error {
+  json.Error { path: path.unquoted(), reason }.with_logged_path(path)
+}
+
+// A log leaves out a name that's the key of a Map. Here that's a facet's, without which the
+// operator couldn't tell where the fault is.
+pub fn naming_the_facet(take fault: json.Error) -> json.Error {
+  if not fault.logged_path().contains("attributes.*") { return fault }
+  fault.with_logged_path("{fault.path}")
 }
 
 // ## Price bands
@@ -84,6 +179,17 @@ pub fn band_names(starts: BandStarts) -> List<Text> {
 
 // ## What the file says
 
+pub spec fn Values.has(self, value: Text) -> Bool {
+  match self {
+    :one(label) => label == value
+    :many(labels) => any label in labels { label == value }
+  }
+}
+
+pub spec fn gives(attributes: Attributes, facet: Text, value: Text) -> Bool {
+  attributes.get(facet) is some(values) and values.has(value)
+}
+
 // Whether the file gives this value to a variant of the product.
 pub spec fn has_value(
   product: ProductEntry,
@@ -97,7 +203,8 @@ pub spec fn has_value(
     "color" => variant.color == value
     "size" => variant.size == value
     "price" => band_name(starts, starts.count(start => start <= variant.price)) == value
-    else => false
+    _ if variant.attributes.has(facet) => gives(variant.attributes, facet, value)
+    else => gives(product.attributes, facet, value)
   }
 }
 

@@ -40,7 +40,8 @@ test "totals agree with the plain search" (seed: u64, count: u8, picks: List<Pic
   expect Index(all).total(filters) == model.total(all, filters)
 }
 
-test "counts agree with the plain search" (seed: u64, count: u8, picks: List<Pick>, facet: Facet) {
+test "counts agree with the plain search" (seed: u64, count: u8, picks: List<Pick>, asked: Pick) {
+  facet = asked.choice().facet
   all = model.random_products(seed, count)
   filters = model.filters_of(picks)
   expect Index(all).counts(filters, facet, 4) == List.filled_by(

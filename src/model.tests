@@ -2,18 +2,21 @@
 import random
 import ./products { Choice, Facet, Product, Variant }
 
+// There are few facets and choices, so that random products and filters often share them.
 const facets: List<Facet> = [
   products.category_facet,
   products.color_facet,
   products.size_facet,
   products.price_facet,
+  Facet { number: 4 },
+  Facet { number: 35 },
 ]
 
-// There are few choices, so that random products and filters often share them.
+pub type FacetPick = Int where 0 <= it < 6
 pub type ChoiceNumber = u32 where it < 4
-pub data Pick { facet: Facet, number: ChoiceNumber }
+pub data Pick { facet: FacetPick, number: ChoiceNumber }
 
-pub fn Pick.choice(self) -> Choice { Choice { facet: @facet, number: @number } }
+pub fn Pick.choice(self) -> Choice { Choice { facet: facets[@facet], number: @number } }
 
 pub fn filters_of(picks: [Pick]) -> List<Choice> {
   Set.of(picks.first_items(6).map(pick => pick.choice())).keys()
@@ -38,7 +41,12 @@ pub fn random_products(seed: u64, count: u8) -> List<Product> {
 fn random_variant(edit rng: random.Rng, sku: Str) -> Variant {
   var choices = List<Choice>()
   for facet in facets {
-    if rng.below(8) > 0 { choices.push(Choice { facet, number: u32(rng.below(3)) }) }
+    if rng.below(8) == 0 { continue }
+
+    // In one of the shop's own facets, a variant may have several values.
+    for _ in 0..=rng.below(if facet.number < 4 { 1 } else { 4 }) {
+      choices.push(Choice { facet, number: u32(rng.below(3)) })
+    }
   }
 
   Variant { sku, price: rng.below(20), choices }

@@ -2,8 +2,12 @@
 // COUNTS lists them.
 import ./products { Choice, Facet, max_facets, price_facet }
 
+pub type FacetName = Text
+  where 1 <= it.size <= 32 and it.bytes.all(byte => byte is 'a'..='z' | '0'..='9' | '_'),
+    "must be 1 to 32 lower-case ASCII letters, digits or underscores"
+
 // A facet and a choice, as the file and the clients write them.
-pub data NamedFacet { name: Text }
+pub data NamedFacet { name: FacetName }
 pub data NamedChoice { facet: Text, value: Text }
 
 pub type Names {

@@ -1,13 +1,14 @@
 // Products as the search sees them. Facets and their values are numbered here, and names.stet has
 // their names.
 
-pub const max_facets = 4
+pub const max_own_facets = 32
+pub const max_facets = 4 + max_own_facets
 
 // `number` is the facet's position among those of its snapshot.
 pub data Facet { number: FacetNumber }
 pub type FacetNumber = u8 where it < max_facets
 
-// Every snapshot begins with these.
+// Every snapshot begins with these, and the shop's own follow.
 pub const category_facet = Facet { number: 0 }
 pub const color_facet = Facet { number: 1 }
 pub const size_facet = Facet { number: 2 }
@@ -18,7 +19,7 @@ pub data Choice { facet: Facet, number: u32 }
 
 pub type Cents = Int where it >= 0
 
-// `choices` has all that describes the variant, including its product's category.
+// `choices` has all that describes the variant, including what it has from its product.
 pub data Variant { sku: Text, price: Cents, choices: List<Choice> }
 
 // `rank` is the product's position when the whole catalog is sorted by name.

@@ -1,4 +1,4 @@
-import ./samples { shop }
+import ./samples { outfitter, shop }
 
 fn open_shop() -> Session { Session(Frozen.of(catalog.parse(shop))) }
 
@@ -207,4 +207,39 @@ test "a saved selection is restored as it was, and that can be undone" {
 
   expect session.send("FORGET my reds") == red_and_large
   expect session.send(each("RESTORE my reds", "FORGET my reds")) fails Refusal.not_saved
+}
+
+// ## The shop's own facets
+
+fn open_outfitter() -> Session { Session(Frozen.of(catalog.parse(outfitter))) }
+
+test "a second material widens the search, and a product that has both is found once" {
+  var session = open_outfitter()
+  expect session.ask("ADD material wool", "total") == "2"
+  expect session.panel("COUNTS material") == ["nylon 3", "wool 2 selected", "cotton 2"]
+  expect session.ask("ADD material nylon", "total") == "3"
+  expect session.listed("PAGE name 1") == ["parka-s 15000", "shell-m 8000", "tee-m 1500"]
+  expect session.ask("ADD brand Acme", "total") == "2"
+  expect session.ask("ADD size L", "total") == "1"
+  expect session.listed("PAGE price 1") == ["shell-l 9000"]
+}
+
+test "a variant's empty list leaves it with none of its product's values" {
+  var session = open_outfitter()
+  _ = session.send("ADD feature hooded")
+  expect session.ask("ADD size S", "total") == "0"
+  expect session.ask("STATUS", "try_removing")
+    == `[{"facet":"size","value":"S","total":2},{"facet":"feature","value":"hooded","total":1}]`
+}
+
+test "a value is a choice even if no variant ends up with it, and a product's come first" {
+  source = outfitter.replace(
+    `"price":800}]`,
+    """
+      "price":800,"attributes":\{"brand":"Own"}}],"attributes":\{"brand":"Replaced"}
+      """,
+  )
+  var session = Session(Frozen.of(catalog.parse(source)))
+  expect session.panel("COUNTS brand").last_items(2) == ["Replaced 0", "Own 1"]
+  expect session.ask("ADD brand Replaced", "total") == "0"
 }
