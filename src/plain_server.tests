@@ -3,9 +3,21 @@
 import json { Json }
 import random { Rng }
 
-data Variant { sku: Text, price: Int, color: Text?, size: Text? }
-data Product { id: Text, name: Text, category: Text, variants: List<Variant> }
-pub data Shop { price_bands: List<Int>, products: List<Product> }
+type Values = one(Text) | many(List<Text>)
+Values is Json { tag = :untagged }
+
+data Variant { sku: Text, price: Int, color: Text?, size: Text?, attributes: Map<Text, Values>? }
+
+data Product {
+  id: Text,
+  name: Text,
+  category: Text,
+  variants: List<Variant>,
+  attributes: Map<Text, Values>? = none,
+}
+
+data Facet { name: Text }
+pub data Shop { price_bands: List<Int>, facets: List<Facet>?, products: List<Product> }
 pub Shop is Json
 
 pub data Filter { facet: Text, value: Text }
@@ -41,7 +53,8 @@ pub fn Request.line(self) -> Text {
 
 // ## Random shops and requests
 
-const facets: List<Text> = ["category", "color", "size", "price"]
+const usual_facets: List<Text> = ["category", "color", "size", "price"]
+const own_facets: List<Text> = ["brand", "feature", "0_"]  // A shop may have any of these.
 const bands: List<Text> = ["0-2", "3-5", "6+"]
 
 // The facets share these, so a value that's looked up in the wrong one would be found.
@@ -66,8 +79,32 @@ fn label_or_none(edit rng: Rng) -> Text? {
   if rng.below(4) == 0 { none } else { pick(edit rng, labels) }
 }
 
+// Returns some of the texts, in any order.
+fn some_of(edit rng: Rng, texts: [Text]) -> List<Text> {
+  var shuffled = copy texts
+  rng.shuffle(edit shuffled)
+  shuffled.truncate(rng.below(texts.size + 1))
+  shuffled
+}
+
+fn random_attributes(edit rng: Rng, facets: [Text]) -> Map<Text, Values>? {
+  if rng.below(3) == 0 { return none }
+
+  var attributes = Map<Text, Values>()
+  for facet in some_of(edit rng, facets) {
+    attributes[facet] = if rng.below(3) == 0 {
+      :one(pick(edit rng, labels))
+    } else {
+      :many(some_of(edit rng, labels + labels))
+    }
+  }
+
+  attributes
+}
+
 // In a small shop many searches find nothing, and a large one takes more than one block.
 pub fn random_shop(edit rng: Rng) -> Shop {
+  own = some_of(edit rng, own_facets)
   var products = List<Product>()
   for number in 0..rng.below(if rng.below(4) == 0 { 140 } else { 12 }) {
     var variants = List<Variant>()
@@ -77,6 +114,7 @@ pub fn random_shop(edit rng: Rng) -> Shop {
         price: rng.below(9),
         color: label_or_none(edit rng),
         size: label_or_none(edit rng),
+        attributes: random_attributes(edit rng, own),
       })
     }
 
@@ -86,11 +124,13 @@ pub fn random_shop(edit rng: Rng) -> Shop {
       name: pick(edit rng, row),
       category: pick(edit rng, labels),
       variants,
+      attributes: random_attributes(edit rng, own),
     })
   }
 
   rng.shuffle(edit products)
-  Shop { price_bands: [3, 6], products }
+  facets = own.map(name => Facet { name })
+  Shop { price_bands: [3, 6], facets: if own.is_empty() { none } else { facets }, products }
 }
 
 // It may end in the CR of a CR LF.
@@ -102,7 +142,7 @@ fn random_blank_line(edit rng: Rng) -> Text {
 }
 
 pub fn random_request(edit rng: Rng) -> Request {
-  facet = pick(edit rng, facets)
+  facet = pick(edit rng, usual_facets + own_facets + own_facets)
   filter = Filter { facet, value: pick(edit rng, if facet == "price" { bands } else { labels }) }
   name = pick(edit rng, ["mine", "Mine"])
   match rng.below(26) {
@@ -137,27 +177,39 @@ pub fn shop_near_the_limit(edit rng: Rng) -> (Shop, List<Filter>) {
 
 // ## Searching
 
-fn value_of(product: Product, variant: Variant, facet: Str) -> Text? {
+fn Shop.facet_names(self) -> List<Text> {
+  usual_facets + (@facets else []).map(facet => copy facet.name)
+}
+
+// Returns none if the attributes don't name the facet.
+fn entry_for(attributes: Map<Text, Values>?, facet: Str) -> List<Text>? {
+  match try (try attributes).get(facet) {
+    :one(value) => [value]
+    :many(values) => values
+  }
+}
+
+fn values_of(product: Product, variant: Variant, facet: Str) -> List<Text> {
   match facet {
-    "category" => product.category
-    "color" => variant.color
-    "size" => variant.size
-    else => bands[variant.price / 3]
+    "category" => [product.category]
+    "color" => if variant.color is some(color) { [color] } else { [] }
+    "size" => if variant.size is some(size) { [size] } else { [] }
+    "price" => [bands[variant.price / 3]]
+    else => entry_for(variant.attributes, facet) else entry_for(product.attributes, facet) else []
   }
 }
 
 fn Shop.values_of(self, facet: Str) -> List<Text> {
   if facet == "price" { return bands }
 
-  var values = List<Text>()
+  var values = Set<Text>()
   for product in @products {
-    if facet == "category" { values.push_unique(product.category) }
-    for variant in product.variants {
-      if value_of(product, variant, facet) is some(value) { values.push_unique(value) }
-    }
+    if facet == "category" { _ = values.add(product.category) }
+    values.extend(entry_for(product.attributes, facet) else [])
+    for variant in product.variants { values.extend(values_of(product, variant, facet)) }
   }
 
-  values
+  values.keys()
 }
 
 data Listing { id: Text, name: Text, sku: Text, price: Int }
@@ -165,8 +217,8 @@ data Listing { id: Text, name: Text, sku: Text, price: Int }
 fn Shop.search(self, filters: [Filter]) -> List<Listing> {
   @products.filter_map(product => {
     matching = product.variants.filter(variant => filters.all(filter => {
-      value_of(product, variant, filter.facet) is some(value)
-        and filters.has(Filter { facet: filter.facet, value })
+      values = values_of(product, variant, filter.facet)
+      values.any(value => filters.has(Filter { facet: filter.facet, value }))
     }))
 
     cheapest = try matching.sorted_by(variant => variant.price).first()
@@ -203,9 +255,13 @@ pub fn refusal(code: Str) -> Text { `{"error":"` + code + `"}` }
 
 // The caller makes a new Session for OPEN.
 pub fn Session.reply(edit self, request: Request) -> Text {
+  facets = @shop.facet_names()
   match request {
     :blank(_) => return refusal("blank_line")
     :open => {}
+    :add(filter) | :remove(filter) if not facets.has(filter.facet) =>
+      return refusal("bad_arguments")
+    :counts(some(facet)) if not facets.has(facet) => return refusal("bad_arguments")
     :add(filter) | :remove(filter) if not @shop.values_of(filter.facet).has(filter.value) =>
       return refusal("no_such_choice")
     :add(filter) if @filters.size == 256 and not @filters.has(filter) =>
