@@ -5,7 +5,7 @@ import ./bit_sets { Dense, Lane, lane_count, Sparse }
 import ./meaning {
   gain, has_one_of, is_cheapest_match, match_count, matches, passes, variant_matches,
 }
-import ./products { Choice, Facet, Hit, Product }
+import ./products { Choice, Facet, Hit, Product, Variant }
 
 pub type Block {
   pub readonly products: List<Product>,
@@ -152,26 +152,60 @@ fn Block.matching(self, filters: [Choice]) -> Dense {
         and variant_matches(@products[lane].variants[layer], filters))
   }
 
-  var matching = Dense.empty(@layer_count)
-  matching.add_all(@variants)
+  var matching = @having_required(filters)
+  if matching.lanes() == 0 { return matching }
+
   var applied = List<Facet>()
   for at, filter in filters {
     invariant every facet: Facet {
-      applied.has(facet) == meaning.has_filter_on(filters[..at], facet)
+      applied.has(facet) == meaning.is_widened(filters[..at], facet)
     }
 
     invariant every layer: Int, lane: Int {
       matching.holds(layer, lane)
         == (is_variant(@products, layer, lane)
+          and has_required(@products[lane].variants[layer], filters)
           and every facet in applied { passes(@products[lane].variants[layer], filters, facet) })
     }
 
-    if applied.has(filter.facet) { continue }
+    if filter.facet.match is :all or applied.has(filter.facet) { continue }
     applied.push(filter.facet)
     matching.intersect(@allowed_by(filters, filter.facet))
   }
 
   matching
+}
+
+spec fn has_required(variant: Variant, filters: [Choice]) -> Bool {
+  every filter in filters { filter.facet.match is :any or variant.choices.has(filter) }
+}
+
+// Returns the variants that have every filter in the `all` facets.
+fn Block.having_required(self, filters: [Choice]) -> Dense {
+  claim result.layer_count() == @layer_count
+  claim every layer: Int, lane: Int {
+    result.holds(layer, lane)
+      == (is_variant(@products, layer, lane)
+        and has_required(@products[lane].variants[layer], filters))
+  }
+
+  var having = Dense.empty(@layer_count)
+  having.add_all(@variants)
+  for at, filter in filters {
+    invariant every layer: Int, lane: Int {
+      having.holds(layer, lane)
+        == (is_variant(@products, layer, lane)
+          and has_required(@products[lane].variants[layer], filters[..at]))
+    }
+
+    if filter.facet.match is :any { continue }
+    having.intersect(@allowed_by([filter], filter.facet))
+
+    // When nothing matches, the search is repeated without each filter, so it pays to stop early.
+    if having.lanes() == 0 { return having }
+  }
+
+  having
 }
 
 // Returns the variants that have any of one facet's filters.
@@ -194,7 +228,7 @@ fn Block.allowed_by(self, filters: [Choice], facet: Facet) -> Dense {
 // ## Counts and results
 
 // For each of a facet's choices, adds to `gains` the products that selecting it would find, apart
-// from those that the facet's own filters already find.
+// from those that an `any` facet's own filters already find.
 pub fn Block.add_gains(self, filters: [Choice], facet: Facet, edit gains: [Int]) {
   proved require meaning.are_numbered_below(@products, facet, gains.size)
   proved require every sum in gains { sum <= Int.max_value() - lane_count }
@@ -205,8 +239,8 @@ pub fn Block.add_gains(self, filters: [Choice], facet: Facet, edit gains: [Int])
     }
   }
 
-  found = if products.restricts(filters, facet) { @matching_lanes(filters) } else { 0 }
-  candidates = @matching(products.outside(filters, facet))
+  found = if products.widens(filters, facet) { @matching_lanes(filters) } else { 0 }
+  candidates = @matching(products.still_needed(filters, facet))
   prove every choice: Choice {
     if choice.facet == facet and not @variants_with.has(choice) {
       gain(@products, filters, choice) == 0

@@ -82,6 +82,11 @@ test "a facet's name is short, plain and not another facet's" {
     == `"facets[3].name": is the name of another facet`
 }
 
+test "a facet matches any or all" {
+  expect complaint_after(`"match":"all"`, `"match":"` + each("none", "All", "") + `"`)
+    == `"facets[2].match": must be any or all`
+}
+
 test "a shop may have 32 facets of its own" {
   expect with_more_facets(List.filled_by(29, n => "f{n}")) is none
   expect with_more_facets(List.filled_by(30, n => "f{n}"))

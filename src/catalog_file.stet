@@ -208,29 +208,39 @@ pub spec fn has_value(
   }
 }
 
-// For each filter, the variant has that value or another that's selected in the same facet.
-pub spec fn is_wanted(
+pub spec fn CatalogFile.needs_all(self, name: Text) -> Bool {
+  any facet in @facets { facet.name == name and facet.match is :all }
+}
+
+// For each filter, the variant has that value. Unless the facet is an `all` facet, another that's
+// selected in it will do.
+pub spec fn CatalogFile.is_wanted(
+  self,
   product: ProductEntry,
   variant: VariantEntry,
-  starts: [Cents],
   filters: [NamedChoice],
 ) -> Bool {
   every filter in filters {
-    any other in filters {
-      other.facet == filter.facet and has_value(product, variant, starts, other.facet, other.value)
+    if @needs_all(filter.facet) {
+      has_value(product, variant, @price_bands, filter.facet, filter.value)
+    } else {
+      any other in filters {
+        other.facet == filter.facet
+          and has_value(product, variant, @price_bands, other.facet, other.value)
+      }
     }
   }
 }
 
-pub spec fn has_wanted_variant(
+pub spec fn CatalogFile.has_wanted_variant(
+  self,
   product: ProductEntry,
-  starts: [Cents],
   filters: [NamedChoice],
 ) -> Bool {
-  any variant in product.variants { is_wanted(product, variant, starts, filters) }
+  any variant in product.variants { @is_wanted(product, variant, filters) }
 }
 
 // The number of products that someone who read the file would say match.
 pub spec fn CatalogFile.match_count(self, filters: [NamedChoice]) -> Int {
-  @products.count(product => has_wanted_variant(product, @price_bands, filters))
+  @products.count(product => @has_wanted_variant(product, filters))
 }

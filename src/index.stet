@@ -60,8 +60,7 @@ pub fn Index.counts(self, filters: [Choice], facet: Facet, choice_count: Size) -
     }
   }
 
-  // A facet's first filter narrows the search, and a later one adds to what's been found.
-  kept = if products.restricts(filters, facet) { @total(filters) } else { 0 }
+  kept = if products.widens(filters, facet) { @total(filters) } else { 0 }
   var counts = List.filled(choice_count, kept)
   for at, block in @blocks {
     invariant every choice: Choice {
@@ -117,9 +116,9 @@ pub fn Index.helpful_removals(self, filters: [Choice]) -> List<Removal> {
 
     others = products.without(filters, filter)
 
-    // Removing one of a facet's several filters only narrows the search.
+    // Removing one of an `any` facet's several filters only narrows the search.
     proof meaning.removing_one_of_several_narrows(@products(), filters, filter)
-    if products.restricts(others, filter.facet) { continue }
+    if products.widens(others, filter.facet) { continue }
     total = @total(others)
     if total > 0 { removals.push(Removal { filter, total }) }
   }

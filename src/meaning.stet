@@ -13,11 +13,18 @@ pub spec fn has_one_of(variant: Variant, filters: [Choice], facet: Facet) -> Boo
   any filter in filters { filter.facet == facet and variant.choices.has(filter) }
 }
 
-pub spec fn passes(variant: Variant, filters: [Choice], facet: Facet) -> Bool {
-  not has_filter_on(filters, facet) or has_one_of(variant, filters, facet)
+pub spec fn has_each_of(variant: Variant, filters: [Choice], facet: Facet) -> Bool {
+  every filter in filters { filter.facet != facet or variant.choices.has(filter) }
 }
 
-// A variant has to have one of the selected choices in each facet that has any.
+// A variant has to have one of the selected choices in an `any` facet, and each in an `all` facet.
+pub spec fn passes(variant: Variant, filters: [Choice], facet: Facet) -> Bool {
+  match facet.match {
+    :any => not has_filter_on(filters, facet) or has_one_of(variant, filters, facet)
+    :all => has_each_of(variant, filters, facet)
+  }
+}
+
 pub spec fn variant_matches(variant: Variant, filters: [Choice]) -> Bool {
   every facet: Facet { passes(variant, filters, facet) }
 }
@@ -78,18 +85,23 @@ pub spec fn count_without(all: [Product], filters: [Choice], removed: Choice) ->
 
 // ## What selecting a choice does
 
-// A facet's first filter narrows the search, and a later one adds to what's been found. This is the
-// number of products that a choice finds, apart from those that its facet's filters already do.
+// In an `any` facet, a filter after the first adds to what's been found. Every other one narrows
+// it.
+pub spec fn is_widened(filters: [Choice], facet: Facet) -> Bool {
+  facet.match is :any and has_filter_on(filters, facet)
+}
+
+// The number of products that a choice finds, apart from those that it only adds to.
 pub spec fn gain(all: [Product], filters: [Choice], choice: Choice) -> Int {
   match_count(all, filters + [choice])
-    - if has_filter_on(filters, choice.facet) { match_count(all, filters) } else { 0 }
+    - if is_widened(filters, choice.facet) { match_count(all, filters) } else { 0 }
 }
 
 pub spec fn other_filters(filters: [Choice], choice: Choice) -> [Choice] {
-  filters.filter(filter => filter.facet != choice.facet)
+  filters.filter(filter => filter.facet != choice.facet or choice.facet.match is :all)
 }
 
-// One variant has the choice, and passes the other facets' filters.
+// One variant has the choice, and passes the filters that the choice is no alternative to.
 pub spec fn offers(product: Product, filters: [Choice], choice: Choice) -> Bool {
   any variant in product.variants {
     variant.choices.has(choice) and variant_matches(variant, other_filters(filters, choice))
@@ -98,5 +110,5 @@ pub spec fn offers(product: Product, filters: [Choice], choice: Choice) -> Bool 
 
 pub spec fn is_gained(product: Product, filters: [Choice], choice: Choice) -> Bool {
   offers(product, filters, choice)
-    and not (has_filter_on(filters, choice.facet) and matches(product, filters))
+    and not (is_widened(filters, choice.facet) and matches(product, filters))
 }

@@ -9,10 +9,11 @@ const facets: List<Facet> = [
   products.size_facet,
   products.price_facet,
   Facet { number: 4 },
-  Facet { number: 35 },
+  Facet { number: 5, match: :all },
+  Facet { number: 35, match: :all },
 ]
 
-pub type FacetPick = Int where 0 <= it < 6
+pub type FacetPick = Int where 0 <= it < 7
 pub type ChoiceNumber = u32 where it < 4
 pub data Pick { facet: FacetPick, number: ChoiceNumber }
 
@@ -55,6 +56,7 @@ fn random_variant(edit rng: random.Rng, sku: Str) -> Variant {
 pub fn matching_variants(product: Product, filters: [Choice]) -> List<Variant> {
   product.variants.filter(variant => facets.all(facet => {
     wanted = filters.filter(filter => filter.facet == facet)
+    if facet.match is :all { return wanted.all(filter => variant.choices.has(filter)) }
     wanted.is_empty() or wanted.any(filter => variant.choices.has(filter))
   }))
 }

@@ -1,13 +1,13 @@
 // The names of a snapshot's facets, and of each one's choices. Both are numbered in the order that
 // COUNTS lists them.
-import ./products { Choice, Facet, max_facets, price_facet }
+import ./products { Choice, Facet, Match, max_facets, price_facet }
 
 pub type FacetName = Text
   where 1 <= it.size <= 32 and it.bytes.all(byte => byte is 'a'..='z' | '0'..='9' | '_'),
     "must be 1 to 32 lower-case ASCII letters, digits or underscores"
 
 // A facet and a choice, as the file and the clients write them.
-pub data NamedFacet { name: FacetName }
+pub data NamedFacet { name: FacetName, match: Match = :any }
 pub data NamedChoice { facet: Text, value: Text }
 
 pub type Names {
@@ -21,7 +21,9 @@ pub type Names {
 
 // ## Facets
 
-pub spec fn Names.has_facet(self, facet: Facet) -> Bool { facet.number < @facets.size }
+pub spec fn Names.has_facet(self, facet: Facet) -> Bool {
+  facet.number < @facets.size and @facets[facet.number].match == facet.match
+}
 
 pub spec fn Names.has_facets(self, facets: [Facet]) -> Bool {
   every facet in facets { @has_facet(facet) }
@@ -48,7 +50,7 @@ pub fn Names.find_facet(self, name: Str) -> Facet? {
 fn Names.facet_at(self, at: Int) -> Facet {
   proved require 0 <= at < @facets.size
 
-  Facet { number: u8(at) }
+  Facet { number: u8(at), match: @facets[at].match }
 }
 
 pub fn Names.facet_name(self, facet: Facet) -> Str {

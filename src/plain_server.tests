@@ -16,7 +16,7 @@ data Product {
   attributes: Map<Text, Values>? = none,
 }
 
-data Facet { name: Text }
+data Facet { name: Text, match: Text? }
 pub data Shop { price_bands: List<Int>, facets: List<Facet>?, products: List<Product> }
 pub Shop is Json
 
@@ -129,7 +129,12 @@ pub fn random_shop(edit rng: Rng) -> Shop {
   }
 
   rng.shuffle(edit products)
-  facets = own.map(name => Facet { name })
+  var facets = List<Facet>()
+  for name in own {
+    rule = pick(edit rng, ["", "any", "all", "all"])
+    facets.push(Facet { name, match: if rule == "" { none } else { rule } })
+  }
+
   Shop { price_bands: [3, 6], facets: if own.is_empty() { none } else { facets }, products }
 }
 
@@ -181,6 +186,14 @@ fn Shop.facet_names(self) -> List<Text> {
   usual_facets + (@facets else []).map(facet => copy facet.name)
 }
 
+fn Shop.match_of(self, name: Str) -> Text {
+  for facet in @facets else [] {
+    if facet.name == name and facet.match is some(rule) { return rule }
+  }
+
+  "any"
+}
+
 // Returns none if the attributes don't name the facet.
 fn entry_for(attributes: Map<Text, Values>?, facet: Str) -> List<Text>? {
   match try (try attributes).get(facet) {
@@ -218,6 +231,7 @@ fn Shop.search(self, filters: [Filter]) -> List<Listing> {
   @products.filter_map(product => {
     matching = product.variants.filter(variant => filters.all(filter => {
       values = values_of(product, variant, filter.facet)
+      if @match_of(filter.facet) == "all" { return values.has(filter.value) }
       values.any(value => filters.has(Filter { facet: filter.facet, value }))
     }))
 

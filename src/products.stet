@@ -1,11 +1,16 @@
 // Products as the search sees them. Facets and their values are numbered here, and names.stet has
 // their names.
+import json { Json }
 
 pub const max_own_facets = 32
 pub const max_facets = 4 + max_own_facets
 
+// Whether a variant needs one of the values that are selected in a facet, or all of them.
+pub type Match = any | all
+pub Match is Json
+
 // `number` is the facet's position among those of its snapshot.
-pub data Facet { number: FacetNumber }
+pub data Facet { number: FacetNumber, match: Match = :any }
 pub type FacetNumber = u8 where it < max_facets
 
 // Every snapshot begins with these, and the shop's own follow.
@@ -29,16 +34,16 @@ pub data Product { id: Text, name: Text, rank: Int, variants: List<Variant> }
 // repeated here so that a sort doesn't have to visit the products.
 pub data Hit { product: read Product, variant: read Variant, rank: Int, price: Cents }
 
-// A facet with no filter allows every variant, even one that has no value for it.
-pub fn restricts(filters: [Choice], facet: Facet) -> Bool {
-  filters.any(filter => filter.facet == facet)
+// Whether another choice in this facet would add to what's been found. Otherwise it narrows that.
+pub fn widens(filters: [Choice], facet: Facet) -> Bool {
+  facet.match is :any and filters.any(filter => filter.facet == facet)
 }
 
 pub fn without(filters: [Choice], removed: Choice) -> List<Choice> {
   filters.filter(filter => filter != removed)
 }
 
-// Returns the filters of the other facets.
-pub fn outside(filters: [Choice], facet: Facet) -> List<Choice> {
-  filters.filter(filter => filter.facet != facet)
+// Returns the filters that a variant still has to pass if it has a new choice in this facet.
+pub fn still_needed(filters: [Choice], facet: Facet) -> List<Choice> {
+  filters.filter(filter => filter.facet != facet or facet.match is :all)
 }

@@ -16,7 +16,8 @@ pub const shop = """
 // A shop with facets of its own. One shell is waterproof and the other hooded, but neither is both.
 pub const outfitter = """
   \{"price_bands":[5000],
-   "facets":[\{"name":"brand"},\{"name":"material"},\{"name":"feature"}],
+   "facets":[\{"name":"brand"},\{"name":"material","match":"any"},
+             \{"name":"feature","match":"all"}],
    "products":[
     \{"id":"shell","name":"Shell","category":"jackets",
      "attributes":\{"brand":"Acme","material":"nylon","feature":["waterproof"]},

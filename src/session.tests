@@ -224,6 +224,32 @@ test "a second material widens the search, and a product that has both is found 
   expect session.listed("PAGE price 1") == ["shell-l 9000"]
 }
 
+test "a second feature narrows the search, to products with one variant that has both" {
+  var session = open_outfitter()
+  expect session.ask("ADD feature waterproof", "total") == "2"
+  expect session.listed("PAGE price 1") == ["shell-l 9000", "parka-l 20000"]
+  expect session.panel("COUNTS feature") == ["waterproof 2 selected", "hooded 1"]
+  expect session.ask("ADD feature hooded", "total") == "1"
+  expect session.listed("PAGE price 1") == ["parka-l 20000"]
+}
+
+test "removing one of several features may help, and can be undone" {
+  var session = open_outfitter()
+  for line in ["ADD feature waterproof", "ADD feature hooded", "SAVE dry"] {
+    _ = session.send(line)
+  }
+
+  status = json.decode<Status>(session.send("ADD brand Acme"))
+  expect status.total == 0
+  expect status.try_removing.map(row => "{row.facet} {row.value} {row.total}")
+    == ["feature waterproof 1", "feature hooded 1", "brand Acme 1"]
+
+  expect session.ask("REMOVE feature waterproof", "total") == "1"
+  expect session.listed("PAGE price 1") == ["shell-m 8000"]
+  expect session.ask("BACK", "total") == "0"
+  expect session.ask("RESTORE dry", "total") == "1"
+}
+
 test "a variant's empty list leaves it with none of its product's values" {
   var session = open_outfitter()
   _ = session.send("ADD feature hooded")

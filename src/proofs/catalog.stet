@@ -9,10 +9,8 @@ proof fn first_products_count_alike(
 ) {
   require catalog.names.calls_all(filters, named), 0 <= n <= catalog.in_file_order.size
 
-  spec bands = catalog.file.price_bands
-  claim match_count(catalog.in_file_order[..n], filters) == catalog.file.products[..n].count(
-    entry => catalog_file.has_wanted_variant(entry, bands, named)
-  )
+  claim match_count(catalog.in_file_order[..n], filters)
+    == catalog.file.products[..n].count(entry => catalog.file.has_wanted_variant(entry, named))
 
   if n > 0 {
     first_products_count_alike(catalog, filters, named, n - 1)
@@ -20,9 +18,17 @@ proof fn first_products_count_alike(
     spec entry = catalog.file.products[n - 1]
     prove every at, variant in product.variants {
       meaning.variant_matches(variant, filters)
-        == catalog_file.is_wanted(entry, entry.variants[at], bands, named)
+        == catalog.file.is_wanted(entry, entry.variants[at], named)
     } by {
-      variants_match_alike(variant, entry, entry.variants[at], bands, catalog.names, filters, named)
+      variants_match_alike(
+        variant,
+        entry,
+        entry.variants[at],
+        catalog.file,
+        catalog.names,
+        filters,
+        named,
+      )
     }
   }
 }
@@ -31,14 +37,14 @@ proof fn variants_match_alike(
   variant: Variant,
   product: ProductEntry,
   entry: VariantEntry,
-  bands: [Cents],
+  file: CatalogFile,
   names: Names,
   filters: [Choice],
   named: [NamedChoice],
 ) {
-  require is_loaded_variant(variant, product, entry, bands, names), names.calls_all(filters, named)
-  claim meaning.variant_matches(variant, filters)
-    == catalog_file.is_wanted(product, entry, bands, named)
+  require is_loaded_variant(variant, product, entry, file.price_bands, names)
+  require names.facets == file.all_facets(), names.calls_all(filters, named)
+  claim meaning.variant_matches(variant, filters) == file.is_wanted(product, entry, named)
 }
 
 proof fn ranks_follow_names(all: [Product], entries: [ProductEntry], ranks: [Int]) {

@@ -3,11 +3,11 @@ part of meaning
 
 pub proof fn removing_one_of_several_narrows(all: [Product], filters: [Choice], removed: Choice) {
   spec rest = filters.filter(filter => filter != removed)
-  claim if has_filter_on(rest, removed.facet) {
+  claim if is_widened(rest, removed.facet) {
     count_without(all, filters, removed) <= match_count(all, filters)
   }
 
-  if has_filter_on(rest, removed.facet) {
+  if is_widened(rest, removed.facet) {
     prove every product in all {
       if matches(product, rest) { matches(product, filters) }
     }
@@ -26,12 +26,12 @@ pub proof fn gain_counts_new_products(all: [Product], filters: [Choice], choice:
 proof fn product_after_selecting(product: Product, filters: [Choice], choice: Choice) {
   claim matches(product, filters + [choice])
     == (offers(product, filters, choice)
-      or (has_filter_on(filters, choice.facet) and matches(product, filters)))
+      or (is_widened(filters, choice.facet) and matches(product, filters)))
 
   prove every variant in product.variants {
     variant_matches(variant, filters + [choice])
       == ((variant.choices.has(choice) and variant_matches(variant, other_filters(filters, choice)))
-        or (has_filter_on(filters, choice.facet) and variant_matches(variant, filters)))
+        or (is_widened(filters, choice.facet) and variant_matches(variant, filters)))
   }
 }
 
