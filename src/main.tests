@@ -8,7 +8,7 @@ import server/scenarios {
 }
 import ./catalog
 import ./plain_server
-import ./samples { shop }
+import ./samples { outfitter, shop }
 
 with scenarios
 
@@ -361,6 +361,66 @@ test "the newest 8 snapshots are kept, unless the operator says otherwise" {
 
     publish(red_boots(8))
     expect send("a", "STATUS") == `{"error":"expired"}`
+  })
+}
+
+// ## The shop's own facets
+
+fn facets(connection: Str) -> List<Text> {
+  reply = json.parse(send(connection, "FACETS"))
+  var rows = List<Text>()
+  for row in reply.at("facets").items() {
+    rows.push("{row.at("name").text()} {row.at("match").text()}")
+  }
+
+  rows
+}
+
+const usual_facets: List<Text> = ["category any", "color any", "size any", "price any"]
+
+test "FACETS lists the snapshot's facets, for as long as a session is open" {
+  with_server(() => {
+    publish(outfitter)
+    for request in ["FACETS", "ADD brand Acme", "COUNTS hue"] {
+      expect send("a", request) == `{"error":"not_open"}`
+    }
+
+    expect total("a", "OPEN") == 4
+    expect send("a", "FACETS").starts_with(`{"facets":[{"name":"category","match":"any"},{`)
+    expect facets("a") == usual_facets + ["brand any", "material any", "feature all"]
+    expect send("a", "FACETS x") == `{"error":"bad_arguments"}`
+    expect send("a", "ADD hue red") == `{"error":"bad_arguments"}`
+    expect send("a", "ADD brand acme") == `{"error":"no_such_choice"}`
+    expect send("a", "ADD size XS") == `{"error":"no_such_choice"}`
+    expect send("a", "BACK") == `{"error":"no_earlier_step"}`
+
+    for edition in 1..=3 { publish(red_boots(edition)) }
+    expect send("a", "FACETS") == `{"error":"expired"}`
+    _ = send("a", "OPEN")
+    expect facets("a") == usual_facets
+  })
+}
+
+test "a reload may change the facets without touching an open session" {
+  changed = outfitter
+    .replace(`{"name":"material","match":"any"},`, "")
+    .replace(`"material":"nylon",`, "")
+    .replace(`"material":["wool","nylon"],`, "")
+    .replace(`,"material":["cotton","wool","cotton"]`, "")
+    .replace(`"match":"all"`, `"match":"any"`)
+  with_server(() => {
+    publish(outfitter)
+    for request in ["OPEN", "ADD feature waterproof"] { _ = send("a", request) }
+
+    publish(changed)
+    for request in ["OPEN", "ADD feature waterproof"] { _ = send("b", request) }
+
+    expect total("a", "ADD feature hooded") == 1
+    expect total("b", "ADD feature hooded") == 2
+    expect total("a", "ADD material wool") == 1
+    expect send("b", "ADD material wool") == `{"error":"bad_arguments"}`
+    expect facets("a") == usual_facets + ["brand any", "material any", "feature all"]
+    expect facets("b") == usual_facets + ["brand any", "feature any"]
   })
 }
 

@@ -32,6 +32,7 @@ pub type Request =
   | save(Text)
   | restore(Text)
   | forget(Text)
+  | facets
   | counts(facet: Text?)
   | page(order: Text, number: Int, size: Int)
 
@@ -46,6 +47,7 @@ pub fn Request.line(self) -> Text {
     :save(name) => "SAVE {name}"
     :restore(name) => "RESTORE {name}"
     :forget(name) => "FORGET {name}"
+    :facets => "FACETS"
     :counts(facet) => "COUNTS {facet else ""}"
     :page(order, number, size) => "PAGE {order} {number} {size}"
   }
@@ -150,7 +152,7 @@ pub fn random_request(edit rng: Rng) -> Request {
   facet = pick(edit rng, usual_facets + own_facets + own_facets)
   filter = Filter { facet, value: pick(edit rng, if facet == "price" { bands } else { labels }) }
   name = pick(edit rng, ["mine", "Mine"])
-  match rng.below(26) {
+  match rng.below(27) {
     0 => :open
     1..=7 => :add(filter)
     8..=10 => :remove(filter)
@@ -162,6 +164,7 @@ pub fn random_request(edit rng: Rng) -> Request {
     19 => :counts(none)
     20 => :counts(facet)
     21..=22 => :blank(random_blank_line(edit rng))
+    23 => :facets
     else =>
       :page(pick(edit rng, ["name", "price", "price_desc"]), 1 + rng.below(3), 1 << rng.below(7))
   }
@@ -251,6 +254,7 @@ data Status is Json {
   try_removing: List<Suggestion>,
 }
 
+data Facets is Json { facets: List<Facet> }
 data Row { facet: Text, value: Text, count: Int?, selected: Bool }
 Row is Json { writes_null = true }
 data Counts is Json { total: Int, choices: List<Row> }
@@ -288,6 +292,9 @@ pub fn Session.reply(edit self, request: Request) -> Text {
     :save(name) => @saved[name] = @filters
     :restore(name) => @select(@saved.get(name) else return refusal("not_saved"))
     :forget(name) => if @saved.swap_remove(name) is none { return refusal("not_saved") }
+    :facets => return json.encode(Facets {
+      facets: facets.map(name => Facet { name, match: @shop.match_of(name) }),
+    })
     :counts(facet) => return json.encode(@counts(if facet is some(one) { [one] } else { facets }))
     :page(order, number, size) => return json.encode(@page(order, number, size))
   }

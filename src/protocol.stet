@@ -2,7 +2,7 @@
 must not panic
 
 import json { Json }
-import ./names { NamedChoice }
+import ./names { NamedChoice, NamedFacet }
 import ./pages { Order, PageNumber, PageSize }
 import ./refusal { Refusal }
 import ./selection { SavedName }
@@ -22,7 +22,7 @@ pub type Change =
   | forget(SavedName)
 
 // Only the session's snapshot can tell whether a facet's name is right.
-pub type Query = status | counts(facet: Text?) | page(PageRequest)
+pub type Query = status | facets | counts(facet: Text?) | page(PageRequest)
 
 pub data PageRequest { order: Order, number: PageNumber, size: PageSize }
 
@@ -55,6 +55,7 @@ fn parse_command(text: Str) -> Request {
     "RESTORE" => :change(:restore(parse_name(rest)))
     "FORGET" => :change(:forget(parse_name(rest)))
     "STATUS" => without_arguments(rest, :query(:status))
+    "FACETS" => without_arguments(rest, :query(:facets))
     "COUNTS" => :query(:counts(parse_facet(rest)))
     "PAGE" => :query(:page(parse_page(rest) else fail Refusal.bad_arguments))
     else => fail Refusal.unknown_command
@@ -107,6 +108,8 @@ pub data Status is Json {
   filters: List<NamedChoice>,
   try_removing: List<Suggestion>,
 }
+
+pub data Facets is Json { facets: List<NamedFacet> }
 
 // `count` is none if the choice can't be added.
 pub data ChoiceCount { facet: Text, value: Text, count: Int?, selected: Bool }

@@ -18,6 +18,7 @@ test "a command with the wrong arguments is refused" {
   line = each(
     "OPEN x",
     "STATUS x",
+    "FACETS x",
     "CLEAR x",
     "ADD",
     "ADD color",
@@ -31,7 +32,8 @@ test "a command with the wrong arguments is refused" {
 }
 
 test "no argument makes a command unknown, which would close the connection" (rest: List<u8>) {
-  command = each("OPEN ADD REMOVE CLEAR BACK SAVE RESTORE FORGET STATUS COUNTS PAGE".words().list())
+  command =
+    each("OPEN ADD REMOVE CLEAR BACK SAVE RESTORE FORGET STATUS FACETS COUNTS PAGE".words().list())
   _ = parse(concat([command, each(" ", " color "), rest])) catch refusal {
     expect refusal == :bad_arguments
     return

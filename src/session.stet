@@ -11,7 +11,7 @@ import ./names { NamedChoice }
 import ./pages { Order }
 import ./products { Choice, Facet, Hit, Product }
 import ./protocol {
-  Change, ChoiceCount, Counts, Listing, Page, PageRequest, Query, Status, Suggestion,
+  Change, ChoiceCount, Counts, Facets, Listing, Page, PageRequest, Query, Status, Suggestion,
 }
 import ./refusal { Refusal }
 import ./selection { changes_only_saved, is_step, max_filters, max_saved, SavedName, Selection }
@@ -122,6 +122,7 @@ pub fn Session.apply(edit self, change: Change) fails Refusal {
 pub fn Session.memory_to_answer(self, query: Query) -> Int fails Refusal {
   match query {
     :status => memory_needs.for_status(@selection.filters, @catalog.names)
+    :facets => memory_needs.for_facets(@catalog.names.facets)
     :counts(facet) => @catalog.memory_needs.for_counts(@facets_to_count(facet))
     :page(request) => @catalog.memory_needs.for_page(request.size)
   }
@@ -133,6 +134,7 @@ pub fn Session.answer(self, query: Query) -> Text fails Refusal {
   claim if succeeds {
     match query {
       :status => json.spells(result, @status())
+      :facets => json.spells(result, @facets())
       :counts(facet) => json.spells(result, @counts(@facets_to_count(facet)))
       :page(request) => json.spells(result, @page(request))
     }
@@ -140,6 +142,7 @@ pub fn Session.answer(self, query: Query) -> Text fails Refusal {
 
   match query {
     :status => json.encode(@status())
+    :facets => json.encode(@facets())
     :counts(facet) => json.encode(@counts(@facets_to_count(facet)))
     :page(request) => json.encode(@page(request))
   }
@@ -198,6 +201,12 @@ fn Session.suggestions(self) -> List<Suggestion> {
     value: @catalog.names.name_of(removal.filter),
     total: removal.total,
   })
+}
+
+fn Session.facets(self) -> Facets {
+  claim result.facets == @catalog.file.all_facets()
+
+  Facets { facets: @catalog.names.facets }
 }
 
 spec fn Session.lists(self, row: ChoiceCount, choice: Choice) -> Bool {

@@ -136,7 +136,7 @@ test "the memory that's reserved for a reply would hold it twice over" (sizes: [
     _ = session.send(line)
   }
 
-  line = each("STATUS", "COUNTS", "COUNTS color", "PAGE name 1 1", "PAGE name 1 1000")
+  line = each("STATUS", "FACETS", "COUNTS", "COUNTS color", "PAGE name 1 1", "PAGE name 1 1000")
   :query(query) = protocol.parse(line) else panic("each of those is a query")
   expect session.memory_to_answer(query) >= 2 * session.answer(query).size
 }
