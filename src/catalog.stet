@@ -85,17 +85,23 @@ pub fn version_of(source: [u8]) -> Text { codec.hex(sha256.sha256(source)[..8]) 
 pub fn parse(source: [u8]) -> Catalog fails json.Error {
   claim if succeeds { json.decode_strict<CatalogFile>(source) == result.file }
 
-  // A file that's well formed is refused only for repeating an id, or for a fault in its facets.
+  // A file that's well formed is refused only for repeating an id, or for a fault in its facets or
+  // their orders.
   claim if json.decode_strict<CatalogFile>(source) returns read_file {
     succeeds
-      == (read_file.products.all_distinct(entry => entry.id) and read_file.has_sound_facets())
+      == (read_file.products.all_distinct(entry => entry.id)
+        and read_file.has_sound_facets()
+        and read_file.has_sound_orders())
   }
 
   file = json.decode_strict<CatalogFile>(source) catch e { fail catalog_file.naming_the_facet(e) }
   check_ids(file.products)
   file.check_facets()
+  file.check_orders()
 
   var names = Names(file.all_facets(), catalog_file.band_names(file.price_bands))
+  name_listed_choices(file, edit names)
+
   var products = List<Product>()
   ranks = ranks_by_name(file.products)
   for at, entry in file.products {
@@ -136,6 +142,21 @@ fn check_ids(entries: [ProductEntry]) {
 
     if not seen.add(entry.id) {
       fail catalog_file.fault("products[{at}].id", "is the id of an earlier product")
+    }
+  }
+}
+
+// Choices are numbered as they're named, so those in `choice_order` are named before any product is
+// loaded. Being listed there doesn't make a value a choice.
+fn name_listed_choices(file: CatalogFile, edit names: Names) {
+  proved require file.has_sound_orders() and names.facets == file.all_facets()
+  claim names.extends(old names)
+
+  for name, listed in file.choice_order {
+    facet = names.find_facet(name) else panic("the file's orders have been checked")
+    mentioned = file.values_in(name)
+    for value in listed {
+      if mentioned.has(value) { _ = names.add(facet, value) }
     }
   }
 }

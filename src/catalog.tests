@@ -114,3 +114,14 @@ test "a list may have 50 values, and a repeat counts once" {
   expect complaint_after(`["wool","nylon"]`, json.encode(values + ["wool"]))
     == `"products[1].attributes.material": must have at most 50 values`
 }
+
+test "an order is for any facet but price, and repeats no value" {
+  sizes = `"size":["XS","S","M"]`
+  expect complaint_after(sizes, each(`"category":[]`, `"color":["pink"]`, `"feature":["S"]`))
+    is none
+  expect complaint_after(sizes, `"price":[]`) == `"choice_order": names price, whose order is fixed`
+  expect complaint_after(sizes, `"fit":[]`) == `"choice_order": names fit, which isn't a facet`
+  expect complaint_after(sizes, `"size":["S","S"]`)
+    == `"choice_order.size[1]": repeats an earlier value`
+  expect complaint_after(sizes, `"size":["S",7]`) == `"choice_order.size[1]": must be a string`
+}

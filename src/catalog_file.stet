@@ -47,6 +47,7 @@ pub type BandStarts = List<Cents> where is_rising(it), "must be above 0 and in r
 pub data CatalogFile {
   price_bands: BandStarts,
   facets: OwnFacets = [],
+  choice_order: Map<Text, List<Label>> = Map(),  // the values to list first, by the facet's name
   products: List<ProductEntry>,
 }
 
@@ -72,6 +73,30 @@ pub fn CatalogFile.all_facets(self) -> List<NamedFacet> {
     NamedFacet { name: "size" },
     NamedFacet { name: "price" },
   ] + @facets
+}
+
+// Returns the values that the products give for any facet but price.
+pub fn CatalogFile.values_in(self, facet: Str) -> Set<Text> {
+  var values = Set<Text>()
+  for product in @products {
+    if facet == "category" { _ = values.add(product.category) }
+    add_values(edit values, product.attributes, facet)
+    for variant in product.variants {
+      if facet == "color" and variant.color is some(color) { _ = values.add(color) }
+      if facet == "size" and variant.size is some(size) { _ = values.add(size) }
+      add_values(edit values, variant.attributes, facet)
+    }
+  }
+
+  values
+}
+
+fn add_values(edit values: Set<Text>, attributes: Attributes, facet: Str) {
+  entry = attributes.get(facet) else return
+  match entry {
+    :one(label) => _ = values.add(label)
+    :many(labels) => for label in labels { _ = values.add(label) }
+  }
 }
 
 // ## Rules between the file's parts
@@ -127,6 +152,49 @@ fn undeclared(attributes: Attributes, facets: [NamedFacet]) -> Text? {
   none
 }
 
+// Each order is for a facet other than price, and repeats no value.
+pub spec fn CatalogFile.has_sound_orders(self) -> Bool {
+  every name, listed in @choice_order {
+    name != "price"
+      and (any facet in @all_facets() { facet.name == name })
+      and listed.all_distinct(value => value)
+  }
+}
+
+pub fn CatalogFile.check_orders(self) fails json.Error {
+  claim succeeds == @has_sound_orders()
+
+  all = @all_facets()
+  for name, listed in @choice_order {
+    if name == "price" {
+      fail fault("choice_order", "names price, whose order is fixed")
+    }
+
+    if not all.any(facet => facet.name == name) {
+      fail fault("choice_order", "names {name}, which isn't a facet")
+    }
+
+    if first_repeat(listed) is some(at) {
+      fail fault("choice_order.{name}[{at}]", "repeats an earlier value")
+    }
+  }
+}
+
+fn first_repeat(values: [Label]) -> Int? {
+  claim (result is none) == values.all_distinct(value => value)
+
+  var seen = Set<Text>()
+  for at, value in values {
+    invariant every text: Text {
+      seen.has(text) == any done in values[..at] { done == text }
+    }
+
+    if not seen.add(value) { return at }
+  }
+
+  none
+}
+
 pub fn fault(path: LogLine, reason: LogLine) -> json.Error {
   json.Error { path: path.unquoted(), reason }.with_logged_path(path)
 }
@@ -134,7 +202,8 @@ pub fn fault(path: LogLine, reason: LogLine) -> json.Error {
 // A log leaves out a name that's the key of a Map. Here that's a facet's, without which the
 // operator couldn't tell where the fault is.
 pub fn naming_the_facet(take fault: json.Error) -> json.Error {
-  if not fault.logged_path().contains("attributes.*") { return fault }
+  path = fault.logged_path()
+  if not path.contains("attributes.*") and not path.starts_with("choice_order.*") { return fault }
   fault.with_logged_path("{fault.path}")
 }
 

@@ -424,6 +424,45 @@ test "a reload may change the facets without touching an open session" {
   })
 }
 
+test "a fault in the facets stops a start, and leaves the last good catalog in place on a reload" {
+  brand = `{"name":"brand"}`
+  sizes = `"size":["XS","S","M"]`
+  thirty_more = List.filled_by(30, n => `,{"name":"f` + "{n}" + `"}`).join("")
+  (before, after, logged): (Text, Text, Text) = each(
+    (brand, brand + `,{"name":"color"}`, "facets[1].name"),
+    (brand, brand + `,{"name":"Brand"}`, "facets[1].name"),
+    (brand, brand + "," + brand, "facets[1].name"),
+    (`"all"`, `"none"`, "facets[2].match"),
+    (brand, brand + thirty_more, "at most 32 facets"),
+    (`"id":"mug"`, `"id":"mug","attributes":{"fit":"slim"}`, "names fit"),
+    (`"id":"mug"`, `"id":"mug","attributes":{"color":"red"}`, "products[3].attributes"),
+    (`"Acme"`, `""`, "products[0].attributes.brand"),
+    (`"Acme"`, "7", "products[0].attributes.brand"),
+    (
+      `["wool","nylon"]`,
+      json.encode(List.filled_by(51, n => "m{n}")),
+      "products[1].attributes.material",
+    ),
+    (sizes, `"price":[]`, "names price"),
+    (sizes, `"fit":[]`, "names fit"),
+    (sizes, `"size":["S","S"]`, "choice_order.size[1]"),
+  )
+  with_server(() => {
+    publish(outfitter)
+    opened = send("a", "OPEN")
+    reloaded = checkpoint()
+    publish(outfitter.replace(before, after))
+    expect reloaded.was_logged(logged)
+    expect send("a", "OPEN") == opened
+
+    send_sigterm()
+    started = checkpoint()
+    start([])
+    expect started.exit_codes() == [2]
+    expect started.was_logged(logged)
+  })
+}
+
 // ## Against a plain server
 
 // A session of the plain server, and which of the files it opened.

@@ -17,7 +17,14 @@ data Product {
 }
 
 data Facet { name: Text, match: Text? }
-pub data Shop { price_bands: List<Int>, facets: List<Facet>?, products: List<Product> }
+
+pub data Shop {
+  price_bands: List<Int>,
+  facets: List<Facet>?,
+  choice_order: Map<Text, List<Text>>?,
+  products: List<Product>,
+}
+
 pub Shop is Json
 
 pub data Filter { facet: Text, value: Text }
@@ -137,7 +144,17 @@ pub fn random_shop(edit rng: Rng) -> Shop {
     facets.push(Facet { name, match: if rule == "" { none } else { rule } })
   }
 
-  Shop { price_bands: [3, 6], facets: if own.is_empty() { none } else { facets }, products }
+  var orders = Map<Text, List<Text>>()
+  for name in some_of(edit rng, own + ["category", "color", "size"]) {
+    orders[name] = some_of(edit rng, labels + ["unused"])
+  }
+
+  Shop {
+    price_bands: [3, 6],
+    facets: if own.is_empty() { none } else { facets },
+    choice_order: if orders.is_empty() { none } else { orders },
+    products,
+  }
 }
 
 // It may end in the CR of a CR LF.
@@ -225,7 +242,8 @@ fn Shop.values_of(self, facet: Str) -> List<Text> {
     for variant in product.variants { values.extend(values_of(product, variant, facet)) }
   }
 
-  values.keys()
+  listed = (@choice_order else Map()).get(facet) else []
+  values.keys().sorted_by(value => listed.find(value) else listed.size)
 }
 
 data Listing { id: Text, name: Text, sku: Text, price: Int }

@@ -18,6 +18,7 @@ pub const outfitter = """
   \{"price_bands":[5000],
    "facets":[\{"name":"brand"},\{"name":"material","match":"any"},
              \{"name":"feature","match":"all"}],
+   "choice_order":\{"size":["XS","S","M"],"brand":["North Peak"]},
    "products":[
     \{"id":"shell","name":"Shell","category":"jackets",
      "attributes":\{"brand":"Acme","material":"nylon","feature":["waterproof"]},

@@ -213,6 +213,24 @@ test "a saved selection is restored as it was, and that can be undone" {
 
 fn open_outfitter() -> Session { Session(Frozen.of(catalog.parse(outfitter))) }
 
+test "the panel has the usual facets and then the shop's, with listed choices first" {
+  var session = open_outfitter()
+  rows = json.decode<Counts>(session.send("COUNTS")).choices
+  panel = rows.chunks_by(row => copy row.facet).map(group => {
+    "{group[0].facet}: " + group.map(row => "{row.value} {json.encode(row.count)}").join(", ")
+  })
+
+  expect panel == [
+    "category: jackets 2, tops 1, home 1",
+    "color: red 2, blue 2",
+    "size: S 1, M 2, L 2",
+    "price: 0-4999 2, 5000+ 2",
+    "brand: North Peak 1, Acme 2",
+    "material: nylon 2, wool 2, cotton 1",
+    "feature: waterproof 2, hooded 2",
+  ]
+}
+
 test "a second material widens the search, and a product that has both is found once" {
   var session = open_outfitter()
   expect session.ask("ADD material wool", "total") == "2"
