@@ -221,7 +221,7 @@ fn to_product(entry: ProductEntry, rank: Int, bands: BandStarts, edit names: Nam
   claim names.extends(old names)
 
   category = names.add(products.category_facet, entry.category)
-  common = to_choices(entry.attributes, edit names)
+  common = to_choices(entry.attributes(), edit names)
   var variants = List<Variant>()
   for at, variant in entry.variants {
     invariant names.extends(old names) and names.calls(category, entry.category)
@@ -237,8 +237,8 @@ fn to_product(entry: ProductEntry, rank: Int, bands: BandStarts, edit names: Nam
     var choices: List<Choice> = [category, band]
     if variant.color is some(color) { choices.push(names.add(products.color_facet, color)) }
     if variant.size is some(size) { choices.push(names.add(products.size_facet, size)) }
-    choices.append(inherited(common, variant.attributes, names))
-    choices.append(to_choices(variant.attributes, edit names))
+    choices.append(inherited(common, variant.attributes(), names))
+    choices.append(to_choices(variant.attributes(), edit names))
     variants.push(Variant { sku: variant.sku, price: variant.price, choices })
   }
 

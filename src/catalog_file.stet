@@ -28,15 +28,30 @@ pub data VariantEntry {
   price: Cents,
   color: Label? = none,
   size: Label? = none,
-  attributes: Attributes = Map(),
+  boxed_attributes: Box<Attributes>? = none,
 }
 
 pub data ProductEntry {
   id: Text,
   name: Text,
   category: Label,
-  attributes: Attributes = Map(),
+  boxed_attributes: Box<Attributes>? = none,
   variants: List<VariantEntry>,
+}
+
+pub VariantEntry is Json { boxed_attributes as "attributes" }
+pub ProductEntry is Json { boxed_attributes as "attributes" }
+
+// Attributes are boxed because an empty Map in every entry would add a tenth to the memory that it
+// takes to load a catalog without any.
+const no_attributes: Attributes = Map()
+
+pub fn VariantEntry.attributes(self) -> read Attributes {
+  if @boxed_attributes is some(boxed) { boxed.value } else { no_attributes }
+}
+
+pub fn ProductEntry.attributes(self) -> read Attributes {
+  if @boxed_attributes is some(boxed) { boxed.value } else { no_attributes }
 }
 
 pub type OwnFacets = List<NamedFacet> where it.size <= max_own_facets, "must have at most 32 facets"
@@ -80,11 +95,11 @@ pub fn CatalogFile.values_in(self, facet: Str) -> Set<Text> {
   var values = Set<Text>()
   for product in @products {
     if facet == "category" { _ = values.add(product.category) }
-    add_values(edit values, product.attributes, facet)
+    add_values(edit values, product.attributes(), facet)
     for variant in product.variants {
       if facet == "color" and variant.color is some(color) { _ = values.add(color) }
       if facet == "size" and variant.size is some(size) { _ = values.add(size) }
-      add_values(edit values, variant.attributes, facet)
+      add_values(edit values, variant.attributes(), facet)
     }
   }
 
@@ -108,8 +123,8 @@ pub spec fn are_declared(attributes: Attributes, facets: [NamedFacet]) -> Bool {
 }
 
 pub spec fn ProductEntry.uses_only(self, facets: [NamedFacet]) -> Bool {
-  are_declared(@attributes, facets)
-    and every variant in @variants { are_declared(variant.attributes, facets) }
+  are_declared(@attributes(), facets)
+    and every variant in @variants { are_declared(variant.attributes(), facets) }
 }
 
 // No two facets have the same name, and all attributes are for the shop's own facets.
@@ -129,12 +144,12 @@ pub fn CatalogFile.check_facets(self) fails json.Error {
   }
 
   for at, product in @products {
-    if undeclared(product.attributes, @facets) is some(name) {
+    if undeclared(product.attributes(), @facets) is some(name) {
       fail fault("products[{at}].attributes", "names {name}, which isn't in facets")
     }
 
     for n, variant in product.variants {
-      if undeclared(variant.attributes, @facets) is some(name) {
+      if undeclared(variant.attributes(), @facets) is some(name) {
         fail fault("products[{at}].variants[{n}].attributes", "names {name}, which isn't in facets")
       }
     }
@@ -272,8 +287,8 @@ pub spec fn has_value(
     "color" => variant.color == value
     "size" => variant.size == value
     "price" => band_name(starts, starts.count(start => start <= variant.price)) == value
-    _ if variant.attributes.has(facet) => gives(variant.attributes, facet, value)
-    else => gives(product.attributes, facet, value)
+    _ if variant.attributes().has(facet) => gives(variant.attributes(), facet, value)
+    else => gives(product.attributes(), facet, value)
   }
 }
 
