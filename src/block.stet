@@ -5,7 +5,7 @@ import ./bit_sets { Dense, Lane, lane_count, Sparse }
 import ./meaning {
   gain, has_one_of, is_cheapest_match, match_count, matches, passes, variant_matches,
 }
-import ./products { Choice, Facet, Hit, Product, Variant }
+import ./products { Choice, Facet, Hit, max_facets, Product, Variant }
 
 pub type Block {
   pub readonly products: List<Product>,
@@ -155,21 +155,25 @@ fn Block.matching(self, filters: [Choice]) -> Dense {
   var matching = @having_required(filters)
   if matching.lanes() == 0 { return matching }
 
-  var applied = List<Facet>()
+  var is_applied = [false; max_facets]  // for each `any` facet, by its number
   for at, filter in filters {
     invariant every facet: Facet {
-      applied.has(facet) == meaning.is_widened(filters[..at], facet)
+      if facet.match() is :any {
+        is_applied[facet.number()] == meaning.has_filter_on(filters[..at], facet)
+      }
     }
 
     invariant every layer: Int, lane: Int {
       matching.holds(layer, lane)
         == (is_variant(@products, layer, lane)
           and has_required(@products[lane].variants[layer], filters)
-          and every facet in applied { passes(@products[lane].variants[layer], filters, facet) })
+          and every done in filters[..at] {
+            passes(@products[lane].variants[layer], filters, done.facet)
+          })
     }
 
-    if filter.facet.match is :all or applied.has(filter.facet) { continue }
-    applied.push(filter.facet)
+    if filter.facet.match() is :all or is_applied[filter.facet.number()] { continue }
+    is_applied[filter.facet.number()] = true
     matching.intersect(@allowed_by(filters, filter.facet))
   }
 
@@ -177,7 +181,7 @@ fn Block.matching(self, filters: [Choice]) -> Dense {
 }
 
 spec fn has_required(variant: Variant, filters: [Choice]) -> Bool {
-  every filter in filters { filter.facet.match is :any or variant.choices.has(filter) }
+  every filter in filters { filter.facet.match() is :any or variant.choices.has(filter) }
 }
 
 // Returns the variants that have every filter in the `all` facets.
@@ -198,7 +202,7 @@ fn Block.having_required(self, filters: [Choice]) -> Dense {
           and has_required(@products[lane].variants[layer], filters[..at]))
     }
 
-    if filter.facet.match is :any { continue }
+    if filter.facet.match() is :any { continue }
     having.intersect(@allowed_by([filter], filter.facet))
 
     // When nothing matches, the search is repeated without each filter, so it pays to stop early.

@@ -19,7 +19,7 @@ pub spec fn has_each_of(variant: Variant, filters: [Choice], facet: Facet) -> Bo
 
 // A variant has to have one of the selected choices in an `any` facet, and each in an `all` facet.
 pub spec fn passes(variant: Variant, filters: [Choice], facet: Facet) -> Bool {
-  match facet.match {
+  match facet.match() {
     :any => not has_filter_on(filters, facet) or has_one_of(variant, filters, facet)
     :all => has_each_of(variant, filters, facet)
   }
@@ -88,7 +88,7 @@ pub spec fn count_without(all: [Product], filters: [Choice], removed: Choice) ->
 // In an `any` facet, a filter after the first adds to what's been found. Every other one narrows
 // it.
 pub spec fn is_widened(filters: [Choice], facet: Facet) -> Bool {
-  facet.match is :any and has_filter_on(filters, facet)
+  facet.match() is :any and has_filter_on(filters, facet)
 }
 
 // The number of products that a choice finds, apart from those that it only adds to.
@@ -98,7 +98,7 @@ pub spec fn gain(all: [Product], filters: [Choice], choice: Choice) -> Int {
 }
 
 pub spec fn other_filters(filters: [Choice], choice: Choice) -> [Choice] {
-  filters.filter(filter => filter.facet != choice.facet or choice.facet.match is :all)
+  filters.filter(filter => filter.facet != choice.facet or choice.facet.match() is :all)
 }
 
 // One variant has the choice, and passes the filters that the choice is no alternative to.

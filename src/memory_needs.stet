@@ -16,7 +16,7 @@ pub type MemoryNeeds {
 pub fn MemoryNeeds.new(all: [Product], names: Names) -> MemoryNeeds {
   var facets = [0; max_facets]
   for facet in names.all_facets() {
-    facets[facet.number] = for_choices(names.choices_of(facet), names)
+    facets[facet.number()] = for_choices(names.choices_of(facet), names)
   }
 
   MemoryNeeds {
@@ -30,7 +30,7 @@ pub fn MemoryNeeds.new(all: [Product], names: Names) -> MemoryNeeds {
 }
 
 pub fn MemoryNeeds.for_counts(self, facets: [Facet]) -> Int {
-  add_up(facets.map(facet => @facets[facet.number]))
+  add_up(facets.map(facet => @facets[facet.number()]))
 }
 
 pub fn MemoryNeeds.for_page(self, size: PageSize) -> Int {

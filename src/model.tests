@@ -8,9 +8,9 @@ const facets: List<Facet> = [
   products.color_facet,
   products.size_facet,
   products.price_facet,
-  Facet { number: 4 },
-  Facet { number: 5, match: :all },
-  Facet { number: 35, match: :all },
+  Facet(4, :any),
+  Facet(5, :all),
+  Facet(35, :all),
 ]
 
 pub type FacetPick = Int where 0 <= it < 7
@@ -45,7 +45,7 @@ fn random_variant(edit rng: random.Rng, sku: Str) -> Variant {
     if rng.below(8) == 0 { continue }
 
     // In one of the shop's own facets, a variant may have several values.
-    for _ in 0..=rng.below(if facet.number < 4 { 1 } else { 4 }) {
+    for _ in 0..=rng.below(if facet.number() < 4 { 1 } else { 4 }) {
       choices.push(Choice { facet, number: u32(rng.below(3)) })
     }
   }
@@ -56,7 +56,7 @@ fn random_variant(edit rng: random.Rng, sku: Str) -> Variant {
 pub fn matching_variants(product: Product, filters: [Choice]) -> List<Variant> {
   product.variants.filter(variant => facets.all(facet => {
     wanted = filters.filter(filter => filter.facet == facet)
-    if facet.match is :all { return wanted.all(filter => variant.choices.has(filter)) }
+    if facet.match() is :all { return wanted.all(filter => variant.choices.has(filter)) }
     wanted.is_empty() or wanted.any(filter => variant.choices.has(filter))
   }))
 }

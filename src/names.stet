@@ -22,7 +22,7 @@ pub type Names {
 // ## Facets
 
 pub spec fn Names.has_facet(self, facet: Facet) -> Bool {
-  facet.number < @facets.size and @facets[facet.number].match == facet.match
+  facet.number() < @facets.size and @facets[facet.number()].match == facet.match()
 }
 
 pub spec fn Names.has_facets(self, facets: [Facet]) -> Bool {
@@ -30,12 +30,12 @@ pub spec fn Names.has_facets(self, facets: [Facet]) -> Bool {
 }
 
 pub spec fn Names.calls_facet(self, facet: Facet, name: Text) -> Bool {
-  @has_facet(facet) and @facets[facet.number].name == name
+  @has_facet(facet) and @facets[facet.number()].name == name
 }
 
 pub fn Names.all_facets(self) -> List<Facet> {
   claim result.size == @facets.size
-  claim every at, facet in result { facet.number == at and @has_facet(facet) }
+  claim every at, facet in result { facet.number() == at and @has_facet(facet) }
 
   List.filled_by(@facets.size, at => @facet_at(at))
 }
@@ -50,26 +50,26 @@ pub fn Names.find_facet(self, name: Str) -> Facet? {
 fn Names.facet_at(self, at: Int) -> Facet {
   proved require 0 <= at < @facets.size
 
-  Facet { number: u8(at), match: @facets[at].match }
+  Facet(at, @facets[at].match)
 }
 
 pub fn Names.facet_name(self, facet: Facet) -> Str {
   proved require @has_facet(facet)
   claim @calls_facet(facet, result)
 
-  @facets[facet.number].name
+  @facets[facet.number()].name
 }
 
 // ## Choices
 
-pub spec fn Names.count(self, facet: Facet) -> Int { @numbers[facet.number].size }
+pub spec fn Names.count(self, facet: Facet) -> Int { @numbers[facet.number()].size }
 
 pub spec fn Names.knows(self, choice: Choice) -> Bool {
   @has_facet(choice.facet) and choice.number < @count(choice.facet)
 }
 
 pub spec fn Names.calls(self, choice: Choice, name: Text) -> Bool {
-  @numbers[choice.facet.number].get(name) == choice.number
+  @numbers[choice.facet.number()].get(name) == choice.number
 }
 
 // The choice is what these two names stand for.
@@ -106,7 +106,7 @@ pub fn Names.new(take facets: List<NamedFacet>, bands: [Text]) -> Names {
 
   var names = Names { facets }
   for at, band in bands {
-    invariant names.numbers[price_facet.number].keys() == bands[..at]
+    invariant names.numbers[price_facet.number()].keys() == bands[..at]
 
     _ = names.add(price_facet, band)
   }
@@ -119,7 +119,7 @@ pub fn Names.add(edit self, facet: Facet, name: Str) -> Choice {
   claim result.facet == facet and @calls(result, name)
   claim @extends(old self)
 
-  edit numbers = @numbers[facet.number]
+  edit numbers = @numbers[facet.number()]
   next = u32(numbers.size)
   Choice { facet, number: numbers.get_or_insert(name, next) }
 }
@@ -129,21 +129,21 @@ pub fn Names.find(self, facet_name: Str, name: Str) -> Choice? {
   claim if result is some(choice) { @knows(choice) }
 
   facet = try @find_facet(facet_name)
-  Choice { facet, number: try @numbers[facet.number].get(name) }
+  Choice { facet, number: try @numbers[facet.number()].get(name) }
 }
 
 pub fn Names.name_of(self, choice: Choice) -> Str {
   proved require @knows(choice)
   claim @find(@facet_name(choice.facet), result) == choice and @calls(choice, result)
 
-  @numbers[choice.facet.number].key_at(choice.number)
+  @numbers[choice.facet.number()].key_at(choice.number)
 }
 
 pub fn Names.choices_of(self, facet: Facet) -> List<Choice> {
   claim result.size == @count(facet)
   claim every at, choice in result { choice.facet == facet and choice.number == at }
 
-  List.filled_by(@numbers[facet.number].size, number => Choice { facet, number: u32(number) })
+  List.filled_by(@numbers[facet.number()].size, number => Choice { facet, number: u32(number) })
 }
 
 // A name stands for one choice, and a choice has one name.
