@@ -11,7 +11,7 @@ import ./catalog_file {
 import ./index { Index }
 import ./meaning { is_named_before, is_ranked_by_name, match_count }
 import ./memory_needs { MemoryNeeds }
-import ./names { NamedChoice, Names }
+import ./names { NamedChoice, NamedFacet, Names }
 import ./products { Cents, Choice, Facet, Product, Variant }
 
 pub type Catalog {
@@ -106,6 +106,7 @@ pub fn parse(source: [u8]) -> Catalog fails json.Error {
   ranks = ranks_by_name(file.products)
   for at, entry in file.products {
     invariant products.size == at and has_bands(names, file.price_bands)
+    invariant names.facets == file.all_facets()
 
     // Names are only ever added, so the products that are already loaded keep their meaning.
     invariant every done, product in products {
@@ -113,6 +114,7 @@ pub fn parse(source: [u8]) -> Catalog fails json.Error {
         and product.rank == ranks[done]
     }
 
+    proof facets_fit_the_file(file, entry, names)
     products.push(to_product(entry, ranks[at], file.price_bands, edit names))
   }
 
@@ -215,8 +217,30 @@ spec fn has_bands(names: Names, bands: [Cents]) -> Bool {
   }
 }
 
+spec fn has_usual_facets(names: Names) -> Bool {
+  names.calls_facet(products.category_facet, "category")
+    and names.calls_facet(products.color_facet, "color")
+    and names.calls_facet(products.size_facet, "size")
+    and names.calls_facet(products.price_facet, "price")
+}
+
+// The attributes are only for the shop's own facets.
+spec fn are_own(attributes: Attributes, facets: [NamedFacet]) -> Bool {
+  catalog_file.are_declared(attributes, facets)
+    and not attributes.has("category")
+    and not attributes.has("color")
+    and not attributes.has("size")
+    and not attributes.has("price")
+}
+
+spec fn has_only_own(entry: ProductEntry, facets: [NamedFacet]) -> Bool {
+  are_own(entry.attributes(), facets)
+    and every variant in entry.variants { are_own(variant.attributes(), facets) }
+}
+
 fn to_product(entry: ProductEntry, rank: Int, bands: BandStarts, edit names: Names) -> Product {
-  proved require has_bands(names, bands)
+  proved require has_bands(names, bands) and has_usual_facets(names)
+  proved require has_only_own(entry, names.facets)
   claim is_loaded_product(result, entry, bands, names) and result.rank == rank
   claim names.extends(old names)
 
@@ -225,6 +249,7 @@ fn to_product(entry: ProductEntry, rank: Int, bands: BandStarts, edit names: Nam
   var variants = List<Variant>()
   for at, variant in entry.variants {
     invariant names.extends(old names) and names.calls(category, entry.category)
+    invariant are_given(common, entry.attributes(), names)
     invariant variants.size == at and every done, loaded in variants {
       is_loaded_variant(loaded, entry, entry.variants[done], bands, names)
     }
@@ -237,22 +262,55 @@ fn to_product(entry: ProductEntry, rank: Int, bands: BandStarts, edit names: Nam
     var choices: List<Choice> = [category, band]
     if variant.color is some(color) { choices.push(names.add(products.color_facet, color)) }
     if variant.size is some(size) { choices.push(names.add(products.size_facet, size)) }
-    choices.append(inherited(common, variant.attributes(), names))
-    choices.append(to_choices(variant.attributes(), edit names))
-    variants.push(Variant { sku: variant.sku, price: variant.price, choices })
+    own = to_choices(variant.attributes(), edit names)
+    kept = inherited(common, variant.attributes(), names)
+    spec usual = choices
+    prove are_usual(usual, entry, variant, bands, names)
+    choices.extend(kept)
+    choices.extend(own)
+    loaded = Variant { sku: variant.sku, price: variant.price, choices }
+    proof parts_make_a_variant(loaded, usual, common, kept, own, entry, variant, bands, names)
+    variants.push(loaded)
   }
 
   Product { id: entry.id, name: entry.name, rank, variants }
 }
 
+// The choices are the values that the attributes give, with none added or left out.
+spec fn are_given(choices: [Choice], attributes: Attributes, names: Names) -> Bool {
+  (every choice in choices {
+    any facet: Text, value: Text {
+      names.spells(choice, facet, value) and gives(attributes, facet, value)
+    }
+  })
+    and every facet: Text, value: Text {
+      if gives(attributes, facet, value) {
+        any choice in choices { names.spells(choice, facet, value) }
+      }
+    }
+}
+
 fn to_choices(attributes: Attributes, edit names: Names) -> List<Choice> {
   proved require catalog_file.are_declared(attributes, names.facets)
-  claim names.extends(old names)
+  claim are_given(result, attributes, names) and names.extends(old names)
 
   var choices = List<Choice>()
   for name, values in attributes {
-    facet = names.find_facet(name) else panic("the file's facets have been checked")
-    choices.append(choices_in(facet, values, edit names))
+    invariant names.extends(old names)
+    invariant every choice in choices {
+      any facet: Text, value: Text {
+        names.spells(choice, facet, value) and gives(attributes, facet, value)
+      }
+    }
+
+    invariant every facet: Text, value: Text {
+      if gives(attributes, facet, value) and not _rest.has(facet) {
+        any choice in choices { names.spells(choice, facet, value) }
+      }
+    }
+
+    found = names.find_facet(name) else panic("the file's facets have been checked")
+    choices.append(choices_in(found, values, edit names))
   }
 
   choices
@@ -260,14 +318,42 @@ fn to_choices(attributes: Attributes, edit names: Names) -> List<Choice> {
 
 fn choices_in(facet: Facet, values: Values, edit names: Names) -> List<Choice> {
   claim names.extends(old names)
+  claim every choice in result {
+    choice.facet == facet and any value: Text { values.has(value) and names.calls(choice, value) }
+  }
+
+  claim every value: Text {
+    if values.has(value) {
+      any choice in result { names.calls(choice, value) }
+    }
+  }
 
   match values {
     :one(label) => [names.add(facet, label)]
     :many(labels) => {
       var choices = List<Choice>()
-      for label in labels { choices.push_unique(names.add(facet, label)) }
+      for at, label in labels {
+        invariant names.extends(old names)
+        invariant every choice in choices {
+          choice.facet == facet and any done in labels[..at] { names.calls(choice, done) }
+        }
+
+        invariant every done in labels[..at] {
+          any choice in choices { names.calls(choice, done) }
+        }
+
+        choices.push_unique(names.add(facet, label))
+      }
 
       choices
+    }
+  }
+}
+
+spec fn are_inherited(kept: [Choice], common: [Choice], own: Attributes, names: Names) -> Bool {
+  every choice: Choice, facet: Text {
+    if names.calls_facet(choice.facet, facet) {
+      kept.has(choice) == (common.has(choice) and not own.has(facet))
     }
   }
 }
@@ -275,6 +361,7 @@ fn choices_in(facet: Facet, values: Values, edit names: Names) -> List<Choice> {
 // A variant has its product's choices, except in a facet that it names itself.
 fn inherited(common: [Choice], own: Attributes, names: Names) -> List<Choice> {
   proved require names.knows_all(common)
+  claim are_inherited(result, common, own, names) and every choice in result { common.has(choice) }
 
   common.filter(choice => not own.has(names.facet_name(choice.facet)))
 }

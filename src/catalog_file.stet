@@ -82,6 +82,11 @@ fn is_rising(starts: [Cents]) -> Bool {
 
 // Returns the facets in the order that COUNTS lists them.
 pub fn CatalogFile.all_facets(self) -> List<NamedFacet> {
+  claim result.size >= 4 and result[4..] == @facets
+  claim result[0].name == "category" and result[1].name == "color"
+  claim result[2].name == "size" and result[3].name == "price"
+  claim every facet in result[..4] { facet.match is :any }
+
   [
     NamedFacet { name: "category" },
     NamedFacet { name: "color" },

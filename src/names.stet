@@ -146,9 +146,9 @@ pub fn Names.choices_of(self, facet: Facet) -> List<Choice> {
   List.filled_by(@numbers[facet.number()].size, number => Choice { facet, number: u32(number) })
 }
 
-// A name stands for one choice, and a choice has one name.
-pub proof fn Names.are_unambiguous(self, choice: Choice, name: Text, other: Text) {
-  require @calls(choice, name)
+// A facet's name and a value stand for one choice, and a choice has one of each.
+pub proof fn Names.are_unambiguous(self, choice: Choice, named: NamedChoice, other: NamedChoice) {
+  require @spells(choice, named.facet, named.value)
   claim @knows(choice)
-  claim @calls(choice, other) == (other == name)
+  claim @spells(choice, other.facet, other.value) == (other == named)
 }

@@ -47,6 +47,56 @@ proof fn variants_match_alike(
   claim meaning.variant_matches(variant, filters) == file.is_wanted(product, entry, named)
 }
 
+proof fn facets_fit_the_file(file: CatalogFile, entry: ProductEntry, names: Names) {
+  require names.facets == file.all_facets(), entry.uses_only(file.facets)
+  claim has_usual_facets(names) and has_only_own(entry, names.facets)
+}
+
+spec fn is_usual(facet: Text) -> Bool {
+  facet == "category" or facet == "color" or facet == "size" or facet == "price"
+}
+
+// The choices are a variant's category, color, size and band.
+spec fn are_usual(
+  choices: [Choice],
+  product: ProductEntry,
+  entry: VariantEntry,
+  bands: [Cents],
+  names: Names,
+) -> Bool {
+  (every choice in choices {
+    any facet: Text, value: Text {
+      names.spells(choice, facet, value) and has_value(product, entry, bands, facet, value)
+    }
+  })
+    and every facet: Text, value: Text {
+      if is_usual(facet) and has_value(product, entry, bands, facet, value) {
+        any choice in choices { names.spells(choice, facet, value) }
+      }
+    }
+}
+
+proof fn parts_make_a_variant(
+  variant: Variant,
+  usual: [Choice],
+  common: [Choice],
+  kept: [Choice],
+  own: [Choice],
+  product: ProductEntry,
+  entry: VariantEntry,
+  bands: [Cents],
+  names: Names,
+) {
+  require variant.sku == entry.sku, variant.price == entry.price
+  require variant.choices == usual + kept + own
+  require are_own(product.attributes(), names.facets), are_own(entry.attributes(), names.facets)
+  require are_usual(usual, product, entry, bands, names)
+  require are_given(common, product.attributes(), names), are_given(own, entry.attributes(), names)
+  require are_inherited(kept, common, entry.attributes(), names),
+    every choice in kept { common.has(choice) }
+  claim is_loaded_variant(variant, product, entry, bands, names)
+}
+
 proof fn ranks_follow_names(all: [Product], entries: [ProductEntry], ranks: [Int]) {
   require entries.all_distinct(entry => entry.id), are_name_ranks(ranks, entries)
   require all.size == entries.size and every at, product in all {

@@ -40,3 +40,12 @@ pub proof fn repeating_a_filter_changes_nothing(all: [Product], filters: [Choice
     match_count(all, filters + [choice]) == match_count(all, filters)
   }
 }
+
+// Rule 2, as a shopper meets it. Selecting waterproof and hooded in an `all` facet finds a product
+// exactly when one of its variants has both, and passes the other filters.
+pub proof fn one_variant_has_both(product: Product, others: [Choice], a: Choice, b: Choice) {
+  require a.facet == b.facet, a.facet.match() is :all
+  claim matches(product, others + [a, b]) == any variant in product.variants {
+    variant.choices.has(a) and variant.choices.has(b) and variant_matches(variant, others)
+  }
+}
