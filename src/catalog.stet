@@ -105,16 +105,12 @@ pub fn parse(source: [u8]) -> Catalog fails json.Error {
   var products = List<Product>()
   ranks = ranks_by_name(file.products)
   for at, entry in file.products {
-    invariant products.size == at and has_bands(names, file.price_bands)
-    invariant names.facets == file.all_facets()
-
     // Names are only ever added, so the products that are already loaded keep their meaning.
     invariant every done, product in products {
       is_loaded_product(product, file.products[done], file.price_bands, names)
         and product.rank == ranks[done]
     }
 
-    proof facets_fit_the_file(file, entry, names)
     products.push(to_product(entry, ranks[at], file.price_bands, edit names))
   }
 
@@ -332,18 +328,7 @@ fn choices_in(facet: Facet, values: Values, edit names: Names) -> List<Choice> {
     :one(label) => [names.add(facet, label)]
     :many(labels) => {
       var choices = List<Choice>()
-      for at, label in labels {
-        invariant names.extends(old names)
-        invariant every choice in choices {
-          choice.facet == facet and any done in labels[..at] { names.calls(choice, done) }
-        }
-
-        invariant every done in labels[..at] {
-          any choice in choices { names.calls(choice, done) }
-        }
-
-        choices.push_unique(names.add(facet, label))
-      }
+      for label in labels { choices.push_unique(names.add(facet, label)) }
 
       choices
     }

@@ -262,7 +262,7 @@ fn Session.choice_counts(self, facet: Facet) -> List<ChoiceCount> {
   }
 
   choices = @catalog.names.choices_of(facet)
-  proof @catalog.names_its_choices(facet)
+  proof @catalog.names_its_choices(facet)  // So each has a place in `counts`.
   counts = @catalog.index.counts(@selection.filters, facet, choices.size)
   choices.map(choice => ChoiceCount {
     facet: @catalog.names.facet_name(facet),

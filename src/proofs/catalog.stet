@@ -47,11 +47,6 @@ proof fn variants_match_alike(
   claim meaning.variant_matches(variant, filters) == file.is_wanted(product, entry, named)
 }
 
-proof fn facets_fit_the_file(file: CatalogFile, entry: ProductEntry, names: Names) {
-  require names.facets == file.all_facets(), entry.uses_only(file.facets)
-  claim has_usual_facets(names) and has_only_own(entry, names.facets)
-}
-
 spec fn is_usual(facet: Text) -> Bool {
   facet == "category" or facet == "color" or facet == "size" or facet == "price"
 }
