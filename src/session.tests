@@ -287,3 +287,21 @@ test "a value is a choice even if no variant ends up with it, and a product's co
   expect session.panel("COUNTS brand").last_items(2) == ["Replaced 0", "Own 1"]
   expect session.ask("ADD brand Replaced", "total") == "0"
 }
+
+test "the memory that's reserved for a reply allows for the longest name of a facet" {
+  facet = "f".repeat(32)
+  var session = Session(Frozen.of(catalog.parse(outfitter.replace("feature", facet))))
+  for line in ["ADD {facet} hooded", "ADD size S"] { _ = session.send(line) }
+
+  line = each("STATUS", "FACETS", "COUNTS", "COUNTS {facet}")
+  :query(query) = protocol.parse(line) else panic("each of those is a query")
+  expect session.memory_to_answer(query) >= 2 * session.answer(query).size
+}
+
+test "a facet with no choices is still listed, and has no counts" {
+  source = outfitter.replace(`{"name":"brand"}`, `{"name":"fit"},{"name":"brand"}`)
+  var session = Session(Frozen.of(catalog.parse(source)))
+  expect session.send("FACETS").contains(`{"name":"fit","match":"any"},{"name":"brand",`)
+  expect session.send("COUNTS fit") == `{"total":4,"choices":[]}`
+  expect session.send("ADD fit slim") fails Refusal.no_such_choice
+}
