@@ -19,7 +19,7 @@
 ## Other rules
 - A product with no variants is accepted, and never matches.
 - A variant with no value in a facet matches only while that facet has no filter.
-- A variant has its product's `attributes`, except in a facet that it names itself, even with an empty list.
+- A variant has its product's `attributes`, except in a facet that it names itself, even with an empty list. `"attributes": null` is the same as leaving it out, as for a color.
 - A file is refused if it has an unknown field, or two products with the same id. It may repeat a SKU.
 - A file is refused if `attributes` names a facet that isn't in `facets`, or if `choice_order` names price or an unknown facet, or repeats a value. That goes for an empty list too.
 - A category, a color, a size or a value in `attributes` or `choice_order` is 1 to 500 bytes, with no ASCII control characters and no space at either end. It's compared exactly, so `Red` and `red` are two choices. Only a command's first word ignores case.
