@@ -5,8 +5,9 @@ const navy_blue = NamedChoice { facet: "color", value: "navy blue" }
 expect parse("ADD color navy blue") == :change(:add(navy_blue))
 expect parse("  remove  color  navy blue ") == :change(:remove(navy_blue))
 
-test "any value that the file allows can be selected, just as it's spelled" (text: Text) {
-  facet = each("category", "color", "size", "price")
+test "any value that the file allows can be selected, just as it's spelled" (pick: u8, text: Text) {
+  facets = ["category", "color", "size", "price", "0_", "f".repeat(32)]
+  facet = facets[Int(pick) % facets.size]
   odd = each("", "  ", "\t", "\r", "\u{a0}", "\u{2028}", "\u{feff}", "\"", "\\")
   value = Label.of(each(odd + text, text + odd, "a{odd}{text}b")) else return
   expect not value.contains("\n")
