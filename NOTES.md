@@ -1,7 +1,7 @@
 # Notes
 
 ## Open questions
-- **Does a repeat count toward the 50 values of a list in `attributes`?** Here it doesn't, since "a repeat in a list counts once". So a list of 51 is accepted if only 50 of them differ.
+- **What should `BACK` or `RESTORE` do after `REFRESH`, if those filters include a choice that the new snapshot lacks?** Leaving that one out would break rule 6, and no reply would say so. So here the request gets `no_such_choice` and changes nothing. The step or saved selection is kept whole, and works again if a later `REFRESH` brings the choice back. Until then, `BACK` can't reach the steps before that one.
 
 ## Rules that must always hold
 1. Wherever there's a number beside a choice, I can select it, and I get that many products.
@@ -10,16 +10,19 @@
 4. When nothing matches, I'm told every filter whose removal alone would find something, and no other.
 5. Paging shows me each matching product exactly once, in the order that I asked for.
 6. Stepping back, or restoring a saved selection, gives me exactly the filters that I had.
-7. The catalog that I opened never changes under me, nor do its facets, their `match` or their order, and no other session changes my results.
+7. Only my own `OPEN` or `REFRESH` moves me to another snapshot. Until then my catalog never changes under me, nor do its facets, their `match` or their order, and no other session changes my results.
 8. Sessions on older snapshots never keep out a catalog that would load without them.
 9. A reload that fails never expires a session on the newest snapshot.
 10. A blank line that's within the limits on any line, of 1,024 bytes and 30 seconds, never changes or ends my session.
 11. What's proved for category, color, size and price is proved for the shop's own facets too.
+12. After `REFRESH`, my totals, counts and pages are those that a new session on that snapshot would get with the filters that I'm shown.
+13. `REFRESH` drops a filter only if the new snapshot lacks that choice, and tells me of each one.
 
 ## Other rules
 - A product with no variants is accepted, and never matches.
 - A variant with no value in a facet matches only while that facet has no filter.
 - A variant has its product's `attributes`, except in a facet that it names itself, even with an empty list. `"attributes": null` is the same as leaving it out, as for a color.
+- A repeat doesn't count toward the 50 values of a list in `attributes`.
 - A file is refused if it has an unknown field, or two products with the same id. It may repeat a SKU.
 - A file is refused if `attributes` names a facet that isn't in `facets`, or if `choice_order` names price or an unknown facet, or repeats a value. That goes for an empty list too.
 - A category, a color, a size or a value in `attributes` or `choice_order` is 1 to 500 bytes, with no ASCII control characters and no space at either end. It's compared exactly, so `Red` and `red` are two choices. Only a command's first word ignores case.
@@ -31,10 +34,12 @@
 - A page after the last is empty, and isn't an error.
 - `try_removing` puts the removal that finds the most first. It's empty if no single removal helps.
 - A request that leaves the filters as they were isn't a step for `BACK`. `CLEAR` and `RESTORE` can be undone, but `SAVE` and `FORGET` can't.
+- `REFRESH` is never a step for `BACK`, and adds or removes none. So if it drops the filter that I added last, the next `BACK` gives the filters that I already have.
+- `dropped` is only about the current filters. A dropped filter isn't selected again when its choice comes back.
 - Saving under a name that's in use replaces that selection.
 - Saved selections end with their session, also when it expires.
 - The catalog is a file that the operator replaces.
-- A snapshot's name is a hash of the file, and reloading an unchanged file makes no new snapshot. Going back to an earlier file does, under the earlier name.
+- A snapshot's name is a hash of the file, and reloading an unchanged file makes no new snapshot. Going back to an earlier file does, under the earlier name, and `REFRESH` moves a session to it.
 - A snapshot that expired early stays expired, even if the reload then fails. A bad file that runs out of memory before its fault is found counts as one that doesn't fit.
 - One address has no limit on its share of the memory.
 - A command whose arguments aren't UTF-8 gets `bad_arguments`.
