@@ -139,6 +139,25 @@ pub fn Names.name_of(self, choice: Choice) -> Str {
   @numbers[choice.facet.number()].key_at(choice.number)
 }
 
+pub fn Names.named(self, choice: Choice) -> NamedChoice {
+  proved require @knows(choice)
+
+  NamedChoice { facet: @facet_name(choice.facet), value: @name_of(choice) }
+}
+
+pub fn Names.name_each(self, choices: [Choice]) -> List<NamedChoice> {
+  proved require @knows_all(choices)
+
+  choices.map(choice => @named(choice))
+}
+
+pub fn Names.has(self, named: NamedChoice) -> Bool { @find(named.facet, named.value) is not none }
+
+// Returns the choices that have these names, leaving out any that the snapshot lacks.
+pub fn Names.find_each(self, named: [NamedChoice]) -> List<Choice> {
+  named.filter_map(name => @find(name.facet, name.value))
+}
+
 pub fn Names.choices_of(self, facet: Facet) -> List<Choice> {
   claim result.size == @count(facet)
   claim every at, choice in result { choice.facet == facet and choice.number == at }

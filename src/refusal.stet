@@ -5,7 +5,7 @@ pub type Refusal =
   | bad_arguments     // An argument is missing, extra, malformed, out of range or an unknown facet.
   | not_open          // The client hasn't sent OPEN.
   | expired           // The session's snapshot is too old, so the client has to send OPEN again.
-  | no_such_choice    // The snapshot has no such value for that facet.
+  | no_such_choice    // The snapshot lacks that choice, or one of the filters to go back to.
   | not_selected      // The filter to remove isn't selected.
   | too_many_filters  // The selection is as large as it may be.
   | no_earlier_step   // There's nothing to go back to.

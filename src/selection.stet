@@ -1,6 +1,8 @@
 // The filters that one session has selected, and the selections that it can go back to.
+import ./names { NamedChoice, Names }
 import ./products { Choice }
 import ./refusal { Refusal }
+import ./remembered { Remembered, SharedNames }
 
 pub const max_filters = 256
 pub const max_steps_back = 100
@@ -9,11 +11,19 @@ pub const max_saved = 100
 pub type SavedName = Text where 1 <= it.size <= 100
 
 pub type Selection {
-  pub readonly filters: List<Choice> = [],        // in the order that they were added
-  pub readonly earlier: List<List<Choice>> = [],  // with the latest last
-  pub readonly saved: Map<Text, List<Choice>> = Map(),
+  pub readonly filters: List<Choice> = [],      // in the order that they were added
+  pub readonly earlier: List<Remembered> = [],  // with the latest last
+  pub readonly saved: Map<Text, Remembered> = Map(),
 }
   claim @earlier.size <= max_steps_back and @saved.size <= max_saved
+
+// Every filter, now or to go back to, is a choice of this snapshot. Those that can't be are kept by
+// name, and are never selected.
+pub spec fn Selection.suits(self, names: Names) -> Bool {
+  names.knows_all(@filters)
+    and (every step in @earlier { step.suits(names) })
+    and every _, saved in @saved { saved.suits(names) }
+}
 
 // The filters went to `filters`. If that changed them, the old ones are now the latest to go back
 // to, and only the oldest step may have been forgotten.
@@ -25,7 +35,7 @@ pub spec fn is_step(before: Selection, after: Selection, filters: [Choice]) -> B
       == if filters == before.filters {
         before.earlier
       } else {
-        before.earlier[forgotten..] + [before.filters]
+        before.earlier[forgotten..] + [:numbered(before.filters)]
       }
 }
 
@@ -73,20 +83,27 @@ pub fn Selection.clear(edit self) {
 // ## Going back
 
 pub fn Selection.back(edit self) fails Refusal {
-  claim succeeds == (old @earlier.size > 0)
-  claim if fails { identical(self, old self) } else { @earlier + [@filters] == old @earlier }
+  claim succeeds == ((old @earlier).last() is some(:numbered(_)))
+  claim if fails {
+    identical(self, old self)
+  } else {
+    @earlier + [:numbered(@filters)] == old @earlier
+  }
+
   claim identical(@saved, old @saved)
 
-  @filters = @earlier.pop() else fail Refusal.no_earlier_step
+  step = @earlier.last() else fail Refusal.no_earlier_step
+  @filters = step.filters()
+  _ = @earlier.pop()
 }
 
-// A request that changes nothing isn't a step, so going back always has an effect.
+// A request that changes nothing isn't a step.
 fn Selection.step_to(edit self, take filters: List<Choice>) {
   claim is_step(old self, self, old filters)
 
   if filters == @filters { return }
   if @earlier.size >= max_steps_back { _ = @earlier.remove(0) }
-  @earlier.push(replace(edit @filters, filters))
+  @earlier.push(:numbered(replace(edit @filters, filters)))
 }
 
 // ## Saved selections
@@ -99,18 +116,22 @@ pub spec fn changes_only_saved(before: Selection, after: Selection, name: Str) -
 
 pub fn Selection.save(edit self, name: SavedName) fails Refusal {
   claim succeeds == (old @saved.size < max_saved or (old @saved).has(name))
-  claim if fails { identical(self, old self) } else { @saved.get(name) == @filters }
+  claim if fails { identical(self, old self) } else { @saved.get(name) == :numbered(@filters) }
   claim changes_only_saved(old self, self, name)
 
   if @saved.size >= max_saved and not @saved.has(name) { fail Refusal.too_many_saved }
-  @saved[name] = @filters
+  @saved[name] = :numbered(@filters)
 }
 
 pub fn Selection.restore(edit self, name: SavedName) fails Refusal {
-  claim succeeds == (old @saved).has(name)
-  claim if fails { identical(self, old self) } else { is_step(old self, self, @saved[name]) }
+  claim if (old @saved).get(name) is some(:numbered(filters)) {
+    succeeds and is_step(old self, self, filters)
+  } else {
+    fails and identical(self, old self)
+  }
 
-  @step_to(@saved.get(name) else fail Refusal.not_saved)
+  saved = @saved.get(name) else fail Refusal.not_saved
+  @step_to(saved.filters())
 }
 
 pub fn Selection.forget(edit self, name: SavedName) fails Refusal {
@@ -118,4 +139,19 @@ pub fn Selection.forget(edit self, name: SavedName) fails Refusal {
   claim not @saved.has(name) and changes_only_saved(old self, self, name)
 
   if @saved.swap_remove(name) is none { fail Refusal.not_saved }
+}
+
+// ## Moving to another snapshot
+
+// Returns the current filters that were dropped because `to` lacks them. This isn't a step.
+pub fn Selection.move(edit self, from: Names, to: Names) -> List<NamedChoice> {
+  proved require @suits(from)
+
+  var shared = SharedNames()
+  for edit step in @earlier { step.move(from, to, edit shared) }
+  for _, edit saved in @saved { saved.move(from, to, edit shared) }
+
+  named = from.name_each(@filters)
+  @filters = to.find_each(named)
+  named.filter(name => not to.has(name))
 }

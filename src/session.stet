@@ -1,4 +1,5 @@
-// One client's search of one snapshot. Nothing here waits or is shared with another session.
+// One client's search, of one snapshot at a time. Nothing here waits or is shared with another
+// session.
 must not panic
 
 part proofs/session
@@ -17,10 +18,7 @@ import ./refusal { Refusal }
 import ./selection { changes_only_saved, is_step, max_filters, max_saved, SavedName, Selection }
 
 pub type Session { pub readonly catalog: Frozen<Catalog>, selection: Selection }
-  // Every filter, now or to go back to, is a choice of this session's own snapshot.
-  claim @catalog.names.knows_all(@selection.filters)
-  claim every filters in @selection.earlier { @catalog.names.knows_all(filters) }
-  claim every _, filters in @selection.saved { @catalog.names.knows_all(filters) }
+  claim @selection.suits(@catalog.names)
 
 pub spec fn Session.is_new(self) -> Bool {
   @selection.filters.is_empty() and @selection.earlier.is_empty() and @selection.saved.is_empty()
@@ -53,9 +51,10 @@ pub spec fn Session.allows(self, change: Change) -> Bool {
     :remove(named) => @catalog.names.find(named.facet, named.value) is some(choice)
       and @selection.filters.has(choice)
     :clear => true
-    :back => not @selection.earlier.is_empty()
+    :back => @selection.earlier.last() is some(:numbered(_))
     :save(name) => @selection.saved.has(name) or @selection.saved.size < max_saved
-    :restore(name) | :forget(name) => @selection.saved.has(name)
+    :restore(name) => @selection.saved.get(name) is some(:numbered(_))
+    :forget(name) => @selection.saved.has(name)
   }
 }
 
@@ -73,11 +72,12 @@ pub spec fn Session.follows(self, earlier: Session, change: Change) -> Bool {
     :remove(named) => earlier.catalog.names.find(named.facet, named.value) is some(choice)
       and is_step(before, after, before.filters.filter(filter => filter != choice))
     :clear => is_step(before, after, [])
-    :back =>
-      after.earlier + [after.filters] == before.earlier and identical(after.saved, before.saved)
+    :back => after.earlier + [:numbered(after.filters)] == before.earlier
+      and identical(after.saved, before.saved)
     :save(name) =>
-      after.saved.get(name) == before.filters and changes_only_saved(before, after, name)
-    :restore(name) => before.saved.get(name) is some(filters) and is_step(before, after, filters)
+      after.saved.get(name) == :numbered(before.filters) and changes_only_saved(before, after, name)
+    :restore(name) =>
+      before.saved.get(name) is some(:numbered(filters)) and is_step(before, after, filters)
     :forget(name) => not after.saved.has(name) and changes_only_saved(before, after, name)
   }
 }
@@ -115,6 +115,14 @@ pub fn Session.apply(edit self, change: Change) fails Refusal {
     :restore(name) => @selection.restore(name)
     :forget(name) => @selection.forget(name)
   }
+}
+
+// Takes the filters, the steps back and the saved selections to another snapshot. Returns the
+// filters that were dropped.
+pub fn Session.move_to(edit self, take catalog: Frozen<Catalog>) -> List<NamedChoice> {
+  dropped = @selection.move(@catalog.names, catalog.names)
+  @catalog = catalog
+  dropped
 }
 
 // ## Replies
@@ -162,7 +170,7 @@ fn Session.status(self) -> Status {
   Status {
     snapshot: @catalog.version,
     total: @catalog.index.total(@selection.filters),
-    filters: @selection.filters.map(filter => @named(filter)),
+    filters: @catalog.names.name_each(@selection.filters),
     try_removing: @suggestions(),
   }
 }
@@ -335,13 +343,4 @@ fn Session.find_facet(self, name: Str) -> Facet {
 fn Session.find(self, choice: NamedChoice) -> Choice {
   _ = @find_facet(choice.facet)  // An unknown facet has its own refusal.
   @catalog.names.find(choice.facet, choice.value) else fail Refusal.no_such_choice
-}
-
-fn Session.named(self, choice: Choice) -> NamedChoice {
-  proved require @catalog.names.knows(choice)
-
-  NamedChoice {
-    facet: @catalog.names.facet_name(choice.facet),
-    value: @catalog.names.name_of(choice),
-  }
 }

@@ -305,3 +305,96 @@ test "a facet with no choices is still listed, and has no counts" {
   expect session.send("COUNTS fit") == `{"total":4,"choices":[]}`
   expect session.send("ADD fit slim") fails Refusal.no_such_choice
 }
+
+// ## Moving to another snapshot
+
+// Returns the filters that were dropped.
+fn Session.move(edit self, source: Str) -> List<Text> {
+  @move_to(Frozen.of(catalog.parse(source))).map(filter => "{filter.facet} {filter.value}")
+}
+
+fn Session.filters_after(edit self, line: Str) -> List<Text> {
+  json.decode<Status>(@send(line)).filters.map(filter => "{filter.facet} {filter.value}")
+}
+
+test "filters move by name, however the new snapshot numbers its facets and choices" {
+  var session = open_outfitter()
+  for line in ["ADD brand Acme", "SAVE acme", "ADD size M", "ADD feature hooded"] {
+    _ = session.send(line)
+  }
+
+  renumbered = outfitter
+    .replace(`{"name":"brand"}`, `{"name":"fit"},{"name":"brand"}`)
+    .replace(`["XS","S","M"],"brand":["North Peak"]`, `["M"],"feature":["hooded"]`)
+  expect session.move(renumbered) == []
+  expect session.filters_after("STATUS") == ["brand Acme", "size M", "feature hooded"]
+  expect session.listed("PAGE price 1") == ["shell-m 8000"]
+  expect session.filters_after("BACK") == ["brand Acme", "size M"]
+  expect session.filters_after("RESTORE acme") == ["brand Acme"]
+}
+
+test "a filter is dropped unless the same facet has a choice that's spelled just the same" {
+  var session = open_outfitter()
+  for line in ["ADD size S", "ADD price 5000+", "ADD brand Acme", "ADD price 0-4999"] {
+    _ = session.send(line)
+  }
+
+  // S is still in `choice_order`, and is now a material too.
+  changed = outfitter
+    .replace(`"size":"S"`, `"size":"XL"`)
+    .replace("cotton", "S")
+    .replace("Acme", "ACME")
+    .replace("[5000]", "[1000,5000]")
+  expect session.move(changed) == ["size S", "brand Acme", "price 0-4999"]
+  expect session.filters_after("STATUS") == ["price 5000+"]
+
+  expect session.move(outfitter) == []
+  expect session.filters_after("STATUS") == ["price 5000+"]
+}
+
+test "going back is refused while a choice is missing, and is exact once that returns" {
+  var session = open_outfitter()
+  for line in ["ADD color blue", "SAVE blue", "ADD brand Acme", "SAVE mine", "CLEAR"] {
+    _ = session.send(line)
+  }
+
+  without_acme = outfitter.replace(each("Acme", "brand"), "other")
+  for source in [without_acme, without_acme.replace("blue", "navy"), without_acme] {
+    expect session.move(source) == []
+    expect session.send("BACK") fails Refusal.no_such_choice
+    expect session.send("RESTORE mine") fails Refusal.no_such_choice
+    expect session.filters_after("STATUS") == []
+  }
+
+  // Neither the other selections nor later steps are held up.
+  expect session.filters_after("RESTORE blue") == ["color blue"]
+  expect session.filters_after("BACK") == []
+
+  expect session.move(outfitter) == []
+  expect session.filters_after("BACK") == ["color blue", "brand Acme"]
+  expect session.filters_after("BACK") == ["color blue"]
+  expect session.filters_after("RESTORE mine") == ["color blue", "brand Acme"]
+}
+
+test "a selection that can't be restored can still be replaced or forgotten" {
+  var session = open_outfitter()
+  for line in ["ADD brand Acme", "SAVE one", "SAVE two", "ADD color blue"] {
+    _ = session.send(line)
+  }
+
+  expect session.move(outfitter.replace("Acme", "Apex")) == ["brand Acme"]
+  for line in ["SAVE one", "FORGET two", "CLEAR"] { _ = session.send(line) }
+
+  expect session.filters_after("RESTORE one") == ["color blue"]
+  expect session.send("RESTORE two") fails Refusal.not_saved
+}
+
+test "dropping a filter neither adds a step nor removes one" {
+  var session = open_outfitter()
+  for line in ["ADD color blue", "ADD brand Acme"] { _ = session.send(line) }
+
+  expect session.move(outfitter.replace("Acme", "Apex")) == ["brand Acme"]
+  expect session.filters_after("BACK") == ["color blue"]
+  expect session.filters_after("BACK") == []
+  expect session.send("BACK") fails Refusal.no_earlier_step
+}

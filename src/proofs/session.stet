@@ -43,7 +43,7 @@ pub fn restore_gives_what_was_saved(
   filters = session.selection.filters
   session.apply(:save(name)) catch _ { return true }
   for change in later {
-    invariant session.selection.saved.get(name) == filters
+    invariant session.selection.saved.get(name) == :numbered(filters)
 
     if change is :save(other) | :forget(other) and other == name { return true }
     session.apply(change) catch _ {}
