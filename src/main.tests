@@ -7,7 +7,9 @@ import server/scenarios {
   write_bytes, write_file,
 }
 import ./catalog
+import ./names { NamedChoice }
 import ./plain_server
+import ./protocol { Page, Status }
 import ./samples { outfitter, shop }
 
 with scenarios
@@ -401,18 +403,22 @@ test "FACETS lists the snapshot's facets, for as long as a session is open" {
   })
 }
 
-test "a reload may change the facets without touching an open session" {
-  changed = outfitter
+// The outfitter with no materials, and with `any` as the match for features.
+fn with_other_facets() -> Text {
+  outfitter
     .replace(`{"name":"material","match":"any"},`, "")
     .replace(`"material":"nylon",`, "")
     .replace(`"material":["wool","nylon"],`, "")
     .replace(`,"material":["cotton","wool","cotton"]`, "")
     .replace(`"match":"all"`, `"match":"any"`)
+}
+
+test "a reload may change the facets without touching an open session" {
   with_server(() => {
     publish(outfitter)
     for request in ["OPEN", "ADD feature waterproof"] { _ = send("a", request) }
 
-    publish(changed)
+    publish(with_other_facets())
     for request in ["OPEN", "ADD feature waterproof"] { _ = send("b", request) }
 
     expect total("a", "ADD feature hooded") == 1
@@ -460,6 +466,177 @@ test "a fault in the facets stops a start, and leaves the last good catalog in p
     start([])
     expect started.exit_codes() == [2]
     expect started.was_logged(logged)
+  })
+}
+
+// ## Moving to the newest snapshot
+
+fn with_outfitter(scenario: fn()) {
+  scenarios.run(
+    main,
+    settings: ["--listen", "127.0.0.1:8090", "--catalog", "catalog.json", "--keep-snapshots", "2"],
+    files: [("catalog.json", outfitter)],
+    scenario,
+  )
+}
+
+// Opens a session, adds the filters and returns the total.
+fn open_with(connection: Str, filters: [Str]) -> Int {
+  _ = send(connection, "OPEN")
+  for filter in filters { _ = send(connection, "ADD {filter}") }
+
+  total(connection, "STATUS")
+}
+
+// Returns a reply's total, its filters, and its dropped filters if it has that field.
+fn summary(connection: Str, request: Str) -> Text {
+  status = json.decode_strict<Status>(send(connection, request))
+  dropped = status.dropped.map(filters => ", dropped [{in_words(filters)}]") else ""
+  "{status.total} [{in_words(status.filters)}]{dropped}"
+}
+
+fn in_words(filters: [NamedChoice]) -> Text {
+  filters.map(filter => "{filter.facet} {filter.value}").join(", ")
+}
+
+fn snapshot(connection: Str, request: Str) -> Text {
+  json.parse(send(connection, request)).at("snapshot").text()
+}
+
+fn listed(connection: Str, request: Str) -> List<Text> {
+  json.decode<Page>(send(connection, request)).products.map(row => "{row.sku} {row.price}")
+}
+
+fn mug_at(price: Int) -> Text { outfitter.replace(`"price":800}`, `"price":` + "{price}}") }
+
+fn without_the_tee() -> Text {
+  (before, tee_and_mug) = outfitter.cut_text(`{"id":"tee"`)
+  (_, mug) = (tee_and_mug else panic("it has a tee")).cut_text(`1500}]},`)
+  before + (mug else panic("it has a mug"))
+}
+
+test "REFRESH needs a session and no arguments, and on the newest snapshot changes nothing" {
+  with_outfitter(() => {
+    expect send("a", "REFRESH") == `{"error":"not_open"}`
+    expect total("a", "OPEN") == 4
+    expect total("a", "ADD color red") == 2
+    expect send("a", "REFRESH now") == `{"error":"bad_arguments"}`
+    expect send("a", "refresh")
+      == `{"snapshot":"`
+        + catalog.version_of(outfitter)
+        + `","total":2,`
+        + `"filters":[{"facet":"color","value":"red"}],"try_removing":[],"dropped":[]}`
+    expect summary("a", "BACK") == "4 []"
+  })
+}
+
+test "REFRESH moves the session that sends it, and no other" {
+  with_outfitter(() => {
+    for client in ["a", "b"] { expect open_with(client, ["color blue"]) == 2 }
+
+    publish(outfitter.replace(`"sku":"mug"`, `"sku":"mug","color":"blue"`))
+    expect summary("a", "STATUS") == "2 [color blue]"
+    refreshed = json.decode<Status>(send("a", "REFRESH"))
+    expect refreshed.total == 3 and refreshed.dropped == []
+    expect refreshed.snapshot == snapshot("c", "OPEN")
+    expect total("a", "STATUS") == 3
+    expect not send("a", "STATUS").contains("dropped")
+    expect summary("b", "STATUS") == "2 [color blue]"
+    expect snapshot("b", "STATUS") == catalog.version_of(outfitter)
+  })
+}
+
+test "REFRESH shows new prices, and keeps the steps back and the saved selections" {
+  with_outfitter(() => {
+    expect open_with("a", ["brand Acme"]) == 2
+    _ = send("a", "SAVE acme")
+    expect total("a", "ADD price 0-4999") == 1
+
+    publish(outfitter.replace("8000", "4000"))
+    expect total("a", "REFRESH") == 2
+    expect listed("a", "PAGE price 1") == ["tee-m 1500", "shell-m 4000"]
+    expect summary("a", "BACK") == "2 [brand Acme]"
+    expect total("a", "CLEAR") == 4
+    expect total("a", "RESTORE acme") == 2
+  })
+}
+
+test "REFRESH drops the filters whose choices are gone, and names them once, in order" {
+  with_outfitter(() => {
+    expect open_with("a", ["material cotton", "color blue", "category tops"]) == 1
+    publish(without_the_tee())
+    expect summary("a", "REFRESH") == "1 [color blue], dropped [material cotton, category tops]"
+    expect listed("a", "PAGE price 1") == ["shell-m 8000"]
+    expect summary("a", "REFRESH") == "1 [color blue], dropped []"
+  })
+}
+
+test "REFRESH takes on the new snapshot's facets, their match and its price bands" {
+  with_outfitter(() => {
+    filters: [Str] = ["material wool", "price 5000+", "feature waterproof", "feature hooded"]
+    expect open_with("a", filters) == 1
+    publish(with_other_facets().replace("[5000]", "[10000]"))
+    expect summary("a", "REFRESH")
+      == "2 [feature waterproof, feature hooded], dropped [material wool, price 5000+]"
+    expect facets("a") == usual_facets + ["brand any", "feature any"]
+  })
+}
+
+test "REFRESH keeps filters that now find nothing, and says which removals would help" {
+  with_outfitter(() => {
+    expect open_with("a", ["color red", "size S"]) == 1
+    publish(outfitter.replace(`"parka-s","color":"red"`, `"parka-s","color":"blue"`))
+    expect send("a", "REFRESH").ends_with(
+      `"total":0,"filters":[{"facet":"color","value":"red"},{"facet":"size","value":"S"}],`
+        + `"try_removing":[{"facet":"size","value":"S","total":2},`
+        + `{"facet":"color","value":"red","total":1}],"dropped":[]}`
+    )
+  })
+}
+
+test "after REFRESH a session expires with its new snapshot, and then REFRESH can't revive it" {
+  with_outfitter(() => {
+    for client in ["a", "b"] { _ = send(client, "OPEN") }
+
+    publish(mug_at(900))
+    _ = send("a", "REFRESH")
+    publish(mug_at(1000))
+    expect send("b", "REFRESH") == `{"error":"expired"}`
+    expect listed("a", "PAGE price 1 1") == ["mug 900"]
+
+    publish(mug_at(1100))
+    expect send("a", "REFRESH") == `{"error":"expired"}`
+    expect send("a", "STATUS") == `{"error":"expired"}`
+  })
+}
+
+test "REFRESH moves to a newer snapshot that has the session's own name" {
+  with_server(() => {
+    opened = snapshot("a", "OPEN")
+    for source in [red_boots(1), shop] { publish(source) }
+
+    expect snapshot("a", "REFRESH") == opened
+    for edition in 2..=3 { publish(red_boots(edition)) }
+    expect snapshot("a", "STATUS") == opened
+  })
+}
+
+test "clients that refresh during a reload each see one whole snapshot, and are told what it drops" {
+  with_outfitter(() => {
+    clients: [Str] = ["a", "b", "c"]
+    for client in clients { _ = open_with(client, ["category tops"]) }
+
+    (during, _) = simulate(
+      only: [],
+      () => tasks.all(
+        () => tasks.map(clients, client => summary(client, "REFRESH")),
+        () => publish(without_the_tee()),
+      ),
+    )
+
+    moved = "3 [], dropped [category tops]"
+    allowed = [("1 [category tops], dropped []", moved), (moved, "3 [], dropped []")]
+    for at, client in clients { expect allowed.has((during[at], summary(client, "REFRESH"))) }
   })
 }
 

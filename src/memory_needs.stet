@@ -1,6 +1,6 @@
 // Estimates the memory that a reply takes to build and send, so that it can be reserved first. The
 // search's own memory is left out, since no connection holds that while it waits for its client.
-import ./names { NamedFacet, Names }
+import ./names { NamedChoice, NamedFacet, Names }
 import ./pages { max_page_size, PageSize }
 import ./products { Choice, Facet, max_facets, Product }
 
@@ -42,6 +42,13 @@ pub fn for_status(filters: [Choice], names: Names) -> Int {
   proved require names.knows_all(filters)
 
   for_choices(filters, names).saturating_mul(2)
+}
+
+pub fn for_refresh(filters: [Choice], dropped: [NamedChoice], names: Names) -> Int {
+  proved require names.knows_all(filters)
+
+  rows = dropped.map(filter => copies * (row_overhead + filter.facet.size + filter.value.size))
+  for_status(filters, names).saturating_add(add_up(rows))
 }
 
 pub fn for_facets(facets: [NamedFacet]) -> Int {

@@ -9,7 +9,7 @@ import ./selection { SavedName }
 
 // ## Requests
 
-pub type Request = open | change(Change) | query(Query)
+pub type Request = open | refresh | change(Change) | query(Query)
 
 // A change to the selection, which is answered as STATUS is.
 pub type Change =
@@ -22,7 +22,12 @@ pub type Change =
   | forget(SavedName)
 
 // Only the session's snapshot can tell whether a facet's name is right.
-pub type Query = status | facets | counts(facet: Text?) | page(PageRequest)
+pub type Query =
+  | status
+  | refreshed(dropped: List<NamedChoice>)  // No line asks for this. It's how REFRESH is answered.
+  | facets
+  | counts(facet: Text?)
+  | page(PageRequest)
 
 pub data PageRequest { order: Order, number: PageNumber, size: PageSize }
 
@@ -47,6 +52,7 @@ fn parse_command(text: Str) -> Request {
   (word, rest) = split_word(text)
   match word.upper_ascii() {
     "OPEN" => without_arguments(rest, :open)
+    "REFRESH" => without_arguments(rest, :refresh)
     "ADD" => :change(:add(parse_choice(rest)))
     "REMOVE" => :change(:remove(parse_choice(rest)))
     "CLEAR" => without_arguments(rest, :change(:clear))
@@ -107,6 +113,7 @@ pub data Status is Json {
   total: Int,
   filters: List<NamedChoice>,
   try_removing: List<Suggestion>,
+  dropped: List<NamedChoice>? = none,  // Only the reply to REFRESH has this.
 }
 
 pub data Facets is Json { facets: List<NamedFacet> }

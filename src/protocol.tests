@@ -18,6 +18,7 @@ test "any value that the file allows can be selected, just as it's spelled" (pic
 test "a command with the wrong arguments is refused" {
   line = each(
     "OPEN x",
+    "REFRESH x",
     "STATUS x",
     "FACETS x",
     "CLEAR x",
@@ -33,8 +34,8 @@ test "a command with the wrong arguments is refused" {
 }
 
 test "no argument makes a command unknown, which would close the connection" (rest: List<u8>) {
-  command =
-    each("OPEN ADD REMOVE CLEAR BACK SAVE RESTORE FORGET STATUS FACETS COUNTS PAGE".words().list())
+  commands = "OPEN REFRESH ADD REMOVE CLEAR BACK SAVE RESTORE FORGET STATUS FACETS COUNTS PAGE"
+  command = each(commands.words().list())
   _ = parse(concat([command, each(" ", " color "), rest])) catch refusal {
     expect refusal == :bad_arguments
     return

@@ -130,6 +130,7 @@ pub fn Session.move_to(edit self, take catalog: Frozen<Catalog>) -> List<NamedCh
 pub fn Session.memory_to_answer(self, query: Query) -> Int fails Refusal {
   match query {
     :status => memory_needs.for_status(@selection.filters, @catalog.names)
+    :refreshed(dropped) => memory_needs.for_refresh(@selection.filters, dropped, @catalog.names)
     :facets => memory_needs.for_facets(@catalog.names.facets)
     :counts(facet) => @catalog.memory_needs.for_counts(@facets_to_count(facet))
     :page(request) => @catalog.memory_needs.for_page(request.size)
@@ -142,6 +143,7 @@ pub fn Session.answer(self, query: Query) -> Text fails Refusal {
   claim if succeeds {
     match query {
       :status => json.spells(result, @status())
+      :refreshed(dropped) => json.spells(result, Status { ..@status(), dropped })
       :facets => json.spells(result, @facets())
       :counts(facet) => json.spells(result, @counts(@facets_to_count(facet)))
       :page(request) => json.spells(result, @page(request))
@@ -150,6 +152,7 @@ pub fn Session.answer(self, query: Query) -> Text fails Refusal {
 
   match query {
     :status => json.encode(@status())
+    :refreshed(dropped) => json.encode(Status { ..@status(), dropped })
     :facets => json.encode(@facets())
     :counts(facet) => json.encode(@counts(@facets_to_count(facet)))
     :page(request) => json.encode(@page(request))
@@ -157,7 +160,7 @@ pub fn Session.answer(self, query: Query) -> Text fails Refusal {
 }
 
 fn Session.status(self) -> Status {
-  claim result.total == @found()
+  claim result.total == @found() and result.dropped is none
   claim @catalog.names.calls_all(@selection.filters, result.filters)
 
   claim result.snapshot == @catalog.version and @are_the_suggestions(result.try_removing)

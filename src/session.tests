@@ -4,7 +4,7 @@ fn open_shop() -> Session { Session(Frozen.of(catalog.parse(shop))) }
 
 fn Session.send(edit self, line: Str) -> Text {
   match protocol.parse(line) {
-    :open => panic("the session is already open")
+    :open | :refresh => panic("there's no newest snapshot here")
     :query(query) => @answer(query)
     :change(change) => {
       @apply(change)
@@ -397,4 +397,14 @@ test "dropping a filter neither adds a step nor removes one" {
   expect session.filters_after("BACK") == ["color blue"]
   expect session.filters_after("BACK") == []
   expect session.send("BACK") fails Refusal.no_earlier_step
+}
+
+test "the memory that's reserved for the reply to REFRESH allows for the filters that it dropped" {
+  brand = "b".repeat(500)
+  var session = Session(Frozen.of(catalog.parse(outfitter.replace("Acme", brand))))
+  for line in ["ADD brand {brand}", each("STATUS", "ADD color red")] { _ = session.send(line) }
+
+  query = Query.refreshed(session.move_to(Frozen.of(catalog.parse(outfitter))))
+  expect session.answer(query).contains(brand)
+  expect session.memory_to_answer(query) >= 2 * session.answer(query).size
 }

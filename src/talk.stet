@@ -3,6 +3,7 @@ import cores
 import net
 import tasks
 import server/listener
+import ./names { NamedChoice }
 import ./protocol { Query, Request }
 import ./refusal { Refusal }
 import ./session { Session }
@@ -78,9 +79,7 @@ fn respond(edit connection: listener.Connection, edit client: Client, line: [u8]
     fails Refusal.blank_line and identical(client.state, old client.state)
   }
 
-  request = protocol.parse(line)
-  client.state.carry_out(request)
-  query: Query = if request is :query(asked) { asked } else { :status }
+  query = client.state.carry_out(protocol.parse(line))
   needed = client.state.session().memory_to_answer(query)
   watching_expiry(edit client, () => connection.reserve_memory(needed))
 
@@ -114,7 +113,8 @@ fn watching_expiry(edit client: Client, wait: fn() fails listener.EndReason) {
   }
 }
 
-fn State.carry_out(edit self, request: Request) fails Refusal {
+// Returns the query whose answer is the reply.
+fn State.carry_out(edit self, request: Request) -> Query fails Refusal {
   claim never panics
 
   // OPEN keeps nothing of the session before it, even on the same snapshot.
@@ -140,16 +140,37 @@ fn State.carry_out(edit self, request: Request) fails Refusal {
       and identical(after.catalog, before.catalog)
       and after.follows(before, change)
   } else {
-    request is :open or identical(self, old self)
+    request is :open | :refresh or identical(self, old self)
   }
 
   match request {
     :open => {
       snapshot = Snapshots.newest()
       self = :open(Hold(snapshot.serial), Session(snapshot.catalog))
+      :status
     }
-    :change(change) => @session().apply(change)
-    :query(_) => {}
+    :refresh => :refreshed(@refresh())
+    :change(change) => {
+      @session().apply(change)
+      :status
+    }
+    :query(query) => query
+  }
+}
+
+// Moves to the newest snapshot, and returns the filters that were dropped.
+fn State.refresh(edit self) -> List<NamedChoice> fails Refusal {
+  match edit self {
+    :open(hold, session) => {
+      // An earlier file that's published again has the same name, but expires later.
+      snapshot = Snapshots.newest()
+      if snapshot.serial == hold.serial { return [] }
+
+      hold = Hold(snapshot.serial)
+      session.move_to(snapshot.catalog)
+    }
+    :not_open => fail Refusal.not_open
+    :expired => fail Refusal.expired
   }
 }
 
