@@ -642,7 +642,7 @@ test "clients that refresh during a reload each see one whole snapshot, and are 
 
 // ## Against a plain server
 
-// A session of the plain server, and which of the files it opened.
+// A session of the plain server, and which of the files it's on.
 data PlainClient { edition: Int, session: plain_server.Session }
 
 test "two clients get the plain server's replies, while the file changes" (seed: u64) {
@@ -667,10 +667,40 @@ test "two clients get the plain server's replies, while the file changes" (seed:
         expected = if edition - client.edition >= 3 and request is not :blank(_) {
           plain_server.refusal("expired")
         } else {
+          if request is :refresh {
+            client.edition = edition
+            client.session.shop = newest
+            client.session.snapshot = catalog.version_of(source)
+          }
+
           client.session.reply(request)
         }
 
         expect (request.line(), send("client-{who}", request.line())) == (request.line(), expected)
+      }
+    }
+  })
+}
+
+// In the test above, few sessions last long enough to lose a choice and get it back.
+test "a client that refreshes at every reload gets the plain server's replies" (seed: u64) {
+  var rng = random.new(seed)
+  shops = List.filled_by(3, _ => plain_server.random_shop(edit rng))
+  with_server(() => {
+    _ = send("a", "OPEN")
+    var session = plain_server.Session { shop: shops[0], snapshot: "" }
+    for _ in 0..8 {
+      session.shop = shops[rng.below(shops.size)]
+      source = json.encode(session.shop)
+      session.snapshot = catalog.version_of(source)
+      publish(source)
+
+      // Going back comes first, before other steps bury the ones that were moved.
+      first: List<plain_server.Request> = [:refresh, :back, :restore("mine"), :counts(none)]
+      for request in first + List.filled_by(15, _ => plain_server.random_request(edit rng)) {
+        if request is :open { continue }
+        expect (request.line(), send("a", request.line()))
+          == (request.line(), session.reply(request))
       }
     }
   })

@@ -32,6 +32,7 @@ pub data Filter { facet: Text, value: Text }
 pub type Request =
   | blank(Text)
   | open
+  | refresh
   | add(Filter)
   | remove(Filter)
   | clear
@@ -47,6 +48,7 @@ pub fn Request.line(self) -> Text {
   match self {
     :blank(line) => line
     :open => "OPEN"
+    :refresh => "REFRESH"
     :add(filter) => "ADD {filter.facet} {filter.value}"
     :remove(filter) => "REMOVE {filter.facet} {filter.value}"
     :clear => "CLEAR"
@@ -169,7 +171,7 @@ pub fn random_request(edit rng: Rng) -> Request {
   facet = pick(edit rng, usual_facets + own_facets + own_facets)
   filter = Filter { facet, value: pick(edit rng, if facet == "price" { bands } else { labels }) }
   name = pick(edit rng, ["mine", "Mine"])
-  match rng.below(27) {
+  match rng.below(29) {
     0 => :open
     1..=7 => :add(filter)
     8..=10 => :remove(filter)
@@ -182,6 +184,7 @@ pub fn random_request(edit rng: Rng) -> Request {
     20 => :counts(facet)
     21..=22 => :blank(random_blank_line(edit rng))
     23 => :facets
+    24..=25 => :refresh
     else =>
       :page(pick(edit rng, ["name", "price", "price_desc"]), 1 + rng.below(3), 1 << rng.below(7))
   }
@@ -246,6 +249,10 @@ fn Shop.values_of(self, facet: Str) -> List<Text> {
   values.keys().sorted_by(value => listed.find(value) else listed.size)
 }
 
+fn Shop.offers(self, filter: Filter) -> Bool {
+  @facet_names().has(filter.facet) and @values_of(filter.facet).has(filter.value)
+}
+
 data Listing { id: Text, name: Text, sku: Text, price: Int }
 
 fn Shop.search(self, filters: [Filter]) -> List<Listing> {
@@ -270,6 +277,7 @@ data Status is Json {
   total: Int,
   filters: List<Filter>,
   try_removing: List<Suggestion>,
+  dropped: List<Filter>? = none,
 }
 
 data Facets is Json { facets: List<Facet> }
@@ -289,12 +297,17 @@ pub data Session {
 
 pub fn refusal(code: Str) -> Text { `{"error":"` + code + `"}` }
 
-// The caller makes a new Session for OPEN.
+// The caller makes a new Session for OPEN, and puts the newest shop in this one for REFRESH.
 pub fn Session.reply(edit self, request: Request) -> Text {
   facets = @shop.facet_names()
   match request {
     :blank(_) => return refusal("blank_line")
     :open => {}
+    :refresh => {
+      dropped = @filters.filter(filter => not @shop.offers(filter))
+      @filters.retain(filter => not dropped.has(filter))
+      return json.encode(Status { ..@status(), dropped })
+    }
     :add(filter) | :remove(filter) if not facets.has(filter.facet) =>
       return refusal("bad_arguments")
     :counts(some(facet)) if not facets.has(facet) => return refusal("bad_arguments")
@@ -306,6 +319,8 @@ pub fn Session.reply(edit self, request: Request) -> Text {
     :remove(filter) if not @filters.has(filter) => return refusal("not_selected")
     :remove(filter) => @select(@filters.filter(other => other != filter))
     :clear => @select([])
+    :back if @lacks_one(@earlier.last() else []) => return refusal("no_such_choice")
+    :restore(name) if @lacks_one(@saved.get(name) else []) => return refusal("no_such_choice")
     :back => @filters = @earlier.pop() else return refusal("no_earlier_step")
     :save(name) => @saved[name] = @filters
     :restore(name) => @select(@saved.get(name) else return refusal("not_saved"))
@@ -318,6 +333,10 @@ pub fn Session.reply(edit self, request: Request) -> Text {
   }
 
   json.encode(@status())
+}
+
+fn Session.lacks_one(self, filters: [Filter]) -> Bool {
+  filters.any(filter => not @shop.offers(filter))
 }
 
 fn Session.select(edit self, take filters: List<Filter>) {
