@@ -141,20 +141,28 @@ pub fn Names.name_of(self, choice: Choice) -> Str {
 
 pub fn Names.named(self, choice: Choice) -> NamedChoice {
   proved require @knows(choice)
+  claim @spells(choice, result.facet, result.value)
 
   NamedChoice { facet: @facet_name(choice.facet), value: @name_of(choice) }
 }
 
 pub fn Names.name_each(self, choices: [Choice]) -> List<NamedChoice> {
   proved require @knows_all(choices)
+  claim @calls_all(choices, result)
 
   choices.map(choice => @named(choice))
 }
 
-pub fn Names.has(self, named: NamedChoice) -> Bool { @find(named.facet, named.value) is not none }
+pub fn Names.has(self, named: NamedChoice) -> Bool {
+  claim result == any choice: Choice { @spells(choice, named.facet, named.value) }
+
+  @find(named.facet, named.value) is not none
+}
 
 // Returns the choices that have these names, leaving out any that the snapshot lacks.
 pub fn Names.find_each(self, named: [NamedChoice]) -> List<Choice> {
+  claim @calls_all(result, named.filter(name => @has(name))) and @knows_all(result)
+
   named.filter_map(name => @find(name.facet, name.value))
 }
 

@@ -19,6 +19,26 @@ pub spec fn Remembered.suits(self, names: Names) -> Bool {
   }
 }
 
+// These are the filters, in this order, as a client would name them.
+pub spec fn Remembered.stands_for(self, filters: [NamedChoice], names: Names) -> Bool {
+  match self {
+    :numbered(choices) => names.calls_all(choices, filters)
+    :named(named) => named.size == filters.size
+      and every at, name in named { unshared(name) == filters[at] }
+  }
+}
+
+// No filter was lost, added or reordered on the way from one snapshot to the other.
+pub spec fn Remembered.keeps(self, to: Names, before: Remembered, from: Names) -> Bool {
+  every filters: List<NamedChoice> {
+    if before.stands_for(filters, from) { @stands_for(filters, to) }
+  }
+}
+
+pub spec fn are_names_in(shared: SharedNames, names: Names) -> Bool {
+  every choice, name in shared { names.spells(choice, name.facet, unshared(name).value) }
+}
+
 // Returns all of the filters, or refuses.
 pub fn Remembered.filters(self) -> List<Choice> fails Refusal {
   match self {
@@ -28,7 +48,9 @@ pub fn Remembered.filters(self) -> List<Choice> fails Refusal {
 }
 
 pub fn Remembered.move(edit self, from: Names, to: Names, edit shared: SharedNames) {
-  proved require @suits(from)
+  proved require @suits(from) and are_names_in(shared, from)
+  claim @suits(to) and @keeps(to, old self, from)
+  claim are_names_in(shared, from)
 
   named = @spelled(from)
   found = to.find_each(named)
@@ -40,8 +62,9 @@ pub fn Remembered.move(edit self, from: Names, to: Names, edit shared: SharedNam
 }
 
 // Returns the filters as a client would be shown them.
-pub fn Remembered.spelled(self, names: Names) -> List<NamedChoice> {
+fn Remembered.spelled(self, names: Names) -> List<NamedChoice> {
   proved require @suits(names)
+  claim @stands_for(result, names)
 
   match self {
     :numbered(choices) => names.name_each(choices)
@@ -56,7 +79,10 @@ fn share_names(
   names: Names,
   edit shared: SharedNames,
 ) -> List<Frozen<NamedChoice>> {
-  proved require names.knows_all(choices)
+  proved require names.knows_all(choices) and are_names_in(shared, names)
+  claim are_names_in(shared, names)
+  claim result.size == choices.size
+    and every at, name in result { names.spells(choices[at], name.facet, unshared(name).value) }
 
   var named = List<Frozen<NamedChoice>>()
   for choice in choices {

@@ -143,9 +143,23 @@ pub fn Selection.forget(edit self, name: SavedName) fails Refusal {
 
 // ## Moving to another snapshot
 
+// The steps back and the saved selections are all still there, each with just the filters it had.
+pub spec fn remembers(after: Selection, to: Names, before: Selection, from: Names) -> Bool {
+  after.earlier.size == before.earlier.size
+    and (every at, step in after.earlier { step.keeps(to, before.earlier[at], from) })
+    and every name: Text {
+      after.saved.has(name) == before.saved.has(name)
+        and if before.saved.has(name) { after.saved[name].keeps(to, before.saved[name], from) }
+    }
+}
+
 // Returns the current filters that were dropped because `to` lacks them. This isn't a step.
 pub fn Selection.move(edit self, from: Names, to: Names) -> List<NamedChoice> {
   proved require @suits(from)
+  spec had = from.name_each(old @filters)
+  claim to.calls_all(@filters, had.filter(name => to.has(name)))
+  claim result == had.filter(name => not to.has(name))
+  claim @suits(to) and remembers(self, to, old self, from)
 
   var shared = SharedNames()
   for edit step in @earlier { step.move(from, to, edit shared) }

@@ -117,9 +117,23 @@ pub fn Session.apply(edit self, change: Change) fails Refusal {
   }
 }
 
+// The filters that the client is shown.
+pub spec fn Session.shown(self) -> [NamedChoice] { @catalog.names.name_each(@selection.filters) }
+
+// **Moving.** The filters that are kept, and those that are dropped, are each in the order that
+// they had. Which a filter is depends only on whether this session's snapshot has that choice.
+pub spec fn Session.continues(self, earlier: Session, dropped: [NamedChoice]) -> Bool {
+  spec names = @catalog.names
+  names.calls_all(@selection.filters, earlier.shown().filter(filter => names.has(filter)))
+    and dropped == earlier.shown().filter(filter => not names.has(filter))
+    and selection.remembers(@selection, names, earlier.selection, earlier.catalog.names)
+}
+
 // Takes the filters, the steps back and the saved selections to another snapshot. Returns the
 // filters that were dropped.
 pub fn Session.move_to(edit self, take catalog: Frozen<Catalog>) -> List<NamedChoice> {
+  claim identical(@catalog, old catalog) and @continues(old self, result)
+
   dropped = @selection.move(@catalog.names, catalog.names)
   @catalog = catalog
   dropped

@@ -128,7 +128,22 @@ fn State.carry_out(edit self, request: Request) -> Query fails Refusal {
       and identical(session.catalog, newest.catalog)
   }
 
-  claim if request is :query(_) { succeeds }
+  // REFRESH does too, unless the session is already there, and its reply has what was dropped.
+  claim if request is :refresh and old self is :open(held, before) {
+    succeeds
+      and result is :refreshed(dropped)
+      and last Snapshots.newest returned newest
+      and self is :open(hold, after)
+      and hold.serial == newest.serial
+      and if held.serial == newest.serial {
+        identical(self, old self) and dropped.is_empty()
+      } else {
+        identical(after.catalog, newest.catalog) and after.continues(before, dropped)
+      }
+  }
+
+  claim if request is :query(query) { succeeds and result == query }
+  claim if request is :open | :change(_) and succeeds { result is :status }
 
   // No other request moves a session to another snapshot, or revives one that has expired.
   claim if request is :change(change)
@@ -140,7 +155,9 @@ fn State.carry_out(edit self, request: Request) -> Query fails Refusal {
       and identical(after.catalog, before.catalog)
       and after.follows(before, change)
   } else {
-    request is :open | :refresh or identical(self, old self)
+    request is :open
+      or (request is :refresh and old self is :open(_, _))
+      or identical(self, old self)
   }
 
   match request {
