@@ -52,3 +52,61 @@ pub fn restore_gives_what_was_saved(
   session.apply(:restore(name)) catch _ { return false }
   session.selection.filters == filters
 }
+
+// ## Rule 6, when the session moves in between
+// Going back may be refused, but only while a choice is missing. It never gives other filters.
+
+pub type Event = change(Change) | move(Frozen<Catalog>)
+
+pub fn back_is_exact_after_moves(
+  take session: Session,
+  change: Change,
+  catalogs: [Frozen<Catalog>],
+) -> Bool {
+  claim result
+
+  filters = session.selection.filters
+  shown = session.catalog.names.name_each(filters)
+  session.apply(change) catch _ {}
+  if change is :back or session.selection.filters == filters { return true }
+
+  for catalog in catalogs {
+    invariant session.selection.earlier.last() is some(step)
+      and step.stands_for(shown, session.catalog.names)
+
+    _ = session.move_to(catalog)
+  }
+
+  session.apply(:back) catch _ {
+    return shown.any(filter => not session.catalog.names.has(filter))
+  }
+
+  session.catalog.names.name_each(session.selection.filters) == shown
+}
+
+pub fn restore_is_exact_after_moves(
+  take session: Session,
+  name: SavedName,
+  later: [Event],
+) -> Bool {
+  claim result
+
+  shown = session.catalog.names.name_each(session.selection.filters)
+  session.apply(:save(name)) catch _ { return true }
+  for event in later {
+    invariant session.selection.saved.get(name) is some(saved)
+      and saved.stands_for(shown, session.catalog.names)
+
+    match event {
+      :change(:save(other) | :forget(other)) if other == name => return true
+      :change(change) => session.apply(change) catch _ {}
+      :move(catalog) => _ = session.move_to(catalog)
+    }
+  }
+
+  session.apply(:restore(name)) catch _ {
+    return shown.any(filter => not session.catalog.names.has(filter))
+  }
+
+  session.catalog.names.name_each(session.selection.filters) == shown
+}
