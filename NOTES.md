@@ -1,8 +1,5 @@
 # Notes
 
-## Open questions
-- **What should `BACK` or `RESTORE` do after `REFRESH`, if those filters include a choice that the new snapshot lacks?** Leaving that one out would break rule 6, and no reply would say so. So here the request gets `no_such_choice` and changes nothing. The step or saved selection is kept whole, and works again if a later `REFRESH` brings the choice back. Until then, `BACK` can't reach the steps before that one.
-
 ## Rules that must always hold
 1. Wherever there's a number beside a choice, I can select it, and I get that many products.
 2. A product matches red and large only if one of its variants is both. If I select waterproof and hooded in an `all` facet, I'm shown it exactly when one variant has both and passes my other filters.
@@ -11,12 +8,14 @@
 5. Paging shows me each matching product exactly once, in the order that I asked for.
 6. Stepping back, or restoring a saved selection, gives me exactly the filters that I had.
 7. Only my own `OPEN` or `REFRESH` moves me to another snapshot. Until then my catalog never changes under me, nor do its facets, their `match` or their order, and no other session changes my results.
-8. Sessions on older snapshots never keep out a catalog that would load without them.
+8. Sessions on older snapshots never keep out a catalog that would load without them, however busy the server is.
 9. A reload that fails never expires a session on the newest snapshot.
 10. A blank line that's within the limits on any line, of 1,024 bytes and 30 seconds, never changes or ends my session.
 11. What's proved for category, color, size and price is proved for the shop's own facets too.
 12. After `REFRESH`, my totals, counts and pages are those that a new session on that snapshot would get with the filters that I'm shown.
 13. `REFRESH` drops a filter only if the new snapshot lacks that choice, and tells me of each one.
+14. Making room for a reload never costs me a session on the newest snapshot.
+15. Lack of memory never closes my connection without a reply.
 
 ## Other rules
 - A product with no variants is accepted, and never matches.
@@ -35,6 +34,7 @@
 - `try_removing` puts the removal that finds the most first. It's empty if no single removal helps.
 - A request that leaves the filters as they were isn't a step for `BACK`. `CLEAR` and `RESTORE` can be undone, but `SAVE` and `FORGET` can't.
 - `REFRESH` is never a step for `BACK`, and adds or removes none. So if it drops the filter that I added last, the next `BACK` gives the filters that I already have.
+- A step that `BACK` is refused for stays the latest, so `BACK` can't reach the steps before it until its choice comes back.
 - `dropped` is only about the current filters. A dropped filter isn't selected again when its choice comes back.
 - Saving under a name that's in use replaces that selection.
 - Saved selections end with their session, also when it expires.
