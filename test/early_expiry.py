@@ -26,7 +26,7 @@ def wait_for_log(text, since):
 
 
 def check_silent_sessions():
-    with running_server("64M", product_count=8000) as publish:
+    with running_server("64M", catalog=8000) as publish:
         sessions = [open_session(8000)]
         for total in range(8001, 8013):
             publish(total)

@@ -14,18 +14,19 @@ from contextlib import contextmanager
 PORT = int(os.environ["PORT"])
 
 
-def write_catalog(product_count):
+def catalog_of_size(product_count):
     """Once it's loaded, a product takes a little over 1 KB."""
     products = [
         {"id": f"p{n}", "name": f"Item {n}", "category": f"category {n % 7}", "variants": [
             {"sku": f"p{n}-{at}", "color": f"color {at}", "size": "M", "price": n} for at in range(5)]}
         for n in range(product_count)]
-    write_file(json.dumps({"price_bands": [1000], "products": products}))
+    return json.dumps({"price_bands": [1000], "products": products})
 
 
-def write_file(contents):
+def write_catalog(catalog):
+    """Takes a number of products, or the file's text."""
     with open("catalog.new", "w") as file:
-        file.write(contents)
+        file.write(catalog if isinstance(catalog, str) else catalog_of_size(catalog))
     os.replace("catalog.new", "catalog.json")
 
 
@@ -42,17 +43,13 @@ def wait_until(condition, what, seconds=60):
 
 
 @contextmanager
-def running_server(memory, *flags, product_count=10):
-    """Gives a function that replaces the catalog, and has the server reload it.
-
-    That takes a number of products, or the file's text.
-    """
-    def publish(catalog):
-        write = write_file if isinstance(catalog, str) else write_catalog
-        write(catalog)
+def running_server(memory, *flags, catalog=10):
+    """Gives a function that replaces the catalog, and has the server reload it."""
+    def publish(replacement):
+        write_catalog(replacement)
         server.send_signal(signal.SIGHUP)
 
-    write_catalog(product_count)
+    write_catalog(catalog)
     command = [os.environ["PROGRAM"], "--listen", f"127.0.0.1:{PORT}", "--catalog", "catalog.json"]
     with open("server.log", "w") as log:
         server = subprocess.Popen(

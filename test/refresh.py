@@ -13,7 +13,7 @@ from memory_limit import read_log, running_server
 
 def check_letting_go():
     """About six of these snapshots fit, so none expires only if the sessions let go of each."""
-    with running_server("64M", "--keep-snapshots", "1000", product_count=8000) as publish:
+    with running_server("64M", "--keep-snapshots", "1000", catalog=8000) as publish:
         sessions = [open_session(8000)]
         for total in range(8001, 8013):
             publish(total)
