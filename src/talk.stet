@@ -200,6 +200,9 @@ fn State.session(edit self) -> edit Session fails Refusal {
 }
 
 pub fn send_goodbye(socket: net.Conn, reason: listener.EndReason) {
+  // Lack of memory never ends a connection in silence.
+  claim if reason is :full | :stopped(:memory) { Net.write called }
+
   match reason {
     :full => _ = Net.write(socket, protocol.error_line("server_full"))
     :too_long => _ = Net.write(socket, protocol.error_line("line_too_long"))
