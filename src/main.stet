@@ -9,6 +9,7 @@ import tasks
 import server/listener
 import ./snapshots { KeepCount, Shelf, Snapshots }
 import ./talk
+import ./turns
 
 data Options is cli.Cli {
   listen: net.Address,            // where clients connect
@@ -24,7 +25,8 @@ fn main() {
   options = cli.read<Options>("catalog")
   address = options.listen
   file = options.catalog.path()
-  with Snapshots = Shelf(snapshots.load(file), options.keep_snapshots) {
+  with Snapshots = Shelf(snapshots.load(file), options.keep_snapshots),
+      turns.Line = turns.new_line() {
     has_listened = listener.serve(
       address.host,
       address.port,

@@ -2,9 +2,11 @@
 // have expired. An older snapshot is freed when the last session lets go of it.
 import cores
 import io
+import runtime
 import settings
-import tasks
+import tasks { CancelReason, StopReport }
 import ./catalog { Catalog }
+import ./turns
 
 const check_interval = 2s
 
@@ -109,23 +111,53 @@ pub fn follow(file: Path) {
   settings.on_reload(
     [file],
     check_interval,
-    _ => making_room(() => load_if_changed(file)),
+    _ => reload(file) catch CancelReason(_) {
+      fail settings.invalid("--catalog", "loading was interrupted")
+    },
     loaded => {
       if loaded is some(catalog) { Snapshots.publish(catalog) }
     },
   )
 }
 
-// Tries a load until it fits in memory, at the cost of one older snapshot for each time it doesn't.
+// Requests only have to wait for a reload that's crowded out beside them. Each attempt is isolated,
+// so that one which doesn't fit in memory doesn't end the server.
+fn reload(file: Path) -> Frozen<Catalog>? {
+  turns.beside_others(() => tasks.isolated(() => {
+    tasks.cancel_when(() => load_if_changed(file), wait_until_crowded)
+  })) catch StopReport(_) | CancelReason(_) | io.Error { reason: :canceled, .. } {
+    making_room(() => tasks.isolated(() => load_if_changed(file)))
+  }
+}
+
+// Returns once half of the memory is in use, or this isolated call has hardly run for a second.
+// Even below half, the runtime may hold back a large job until no search is running.
+fn wait_until_crowded() {
+  half = (runtime.read(:memory_limit) else Int.max_value()) / 2
+  loop {
+    before = micros_run()
+    for _ in 0..100 {
+      if (runtime.read(:memory) else 0) > half or tasks.sleep(10ms) is not :woke { return }
+    }
+
+    if micros_run() - before < 50_000 { return }
+  }
+}
+
+fn micros_run() -> i128 { runtime.read(:cpu_micros) else 0 }
+
+// Tries a load alone until it fits in memory, at the cost of one older snapshot for each time it
+// doesn't. The requests that waited for an attempt are carried out before any snapshot expires.
 fn making_room<T: Owned>(
-  attempt: fn() -> T fails settings.Invalid | io.Error | tasks.StopReport,
+  attempt: fn() -> T fails settings.Invalid | io.Error | StopReport | CancelReason,
 ) -> T {
   loop {
     // A session that's searching keeps its snapshot until that ends. Trying any sooner could expire
     // more than the catalog needs.
     _ = released.wait_until(() => not Snapshots.is_any_expired_held())
 
-    return attempt() catch tasks.StopReport(report) {
+    loaded = turns.alone(attempt) catch StopReport(report) {
+      turns.wait_in_line()
       if report.reason is not :memory or not Snapshots.expire_oldest() {
         fail settings.invalid("--catalog", "loading stopped: {report}")
       }
@@ -133,21 +165,21 @@ fn making_room<T: Owned>(
       Log.line("reload: ran out of memory, so the oldest snapshot in use expired early")
       continue
     }
+
+    turns.wait_in_line()
+    return loaded
   }
 }
 
-// A large catalog takes seconds to index, so that's done on another thread. It's isolated so that
-// one which doesn't fit in memory doesn't end the server.
+// A large catalog takes seconds to index, so that's done on another thread.
 fn load_if_changed(file: Path) -> Frozen<Catalog>? {
   current = Snapshots.newest().catalog.version
-  tasks.isolated(() => {
-    source = io.read(file)
-    outcome = cores.compute(() => {
-      if catalog.version_of(source) == current { none } else { parse(source) }
-    })
-
-    outcome else fail settings.invalid("--catalog", "loading was interrupted")
+  source = io.read(file)
+  outcome = cores.compute(() => {
+    if catalog.version_of(source) == current { none } else { parse(source) }
   })
+
+  outcome else fail CancelReason.by_sibling
 }
 
 fn parse(source: [u8]) -> Frozen<Catalog> {

@@ -1,6 +1,8 @@
 // These tests pretend to run out of memory. test/early_expiry.py really does.
 import ./samples { shop }
 
+with turns.Line = turns.new_line()
+
 fn new_shelf() -> Shelf { Shelf(parse(shop), 8) }
 
 fn stopped(reason: tasks.StopReason) -> tasks.StopReport {
@@ -73,4 +75,34 @@ test "a reload that's stopped for any other reason expires nothing" with Snapsho
   reason = each(tasks.StopReason.all.filter(other => other is not :memory))
   expect making_room<Bool>(() => fail stopped(reason)) fails settings.Invalid { .. }
   expect not Snapshots.has_expired(hold.serial)
+}
+
+// Otherwise a shopper could lose its session while its REFRESH was kept waiting.
+test "a request that waits for a reload is carried out before any snapshot expires"
+    with Snapshots = new_shelf() {
+  hold = Hold(0)
+  Snapshots.publish(parse(shop))
+  does_fit = each(false, true)
+  (_, had_expired) = simulate(
+    only: [],
+    () => tasks.all(
+      () => tasks.limit_waits(1m, () => {
+        making_room(() => {
+          _ = tasks.sleep(10s)
+          if not does_fit { fail stopped(:memory) }
+        }) catch _ {
+          return
+        }
+
+        for _ in 0..8 { Snapshots.publish(parse(shop)) }
+      }),
+      () => {
+        _ = tasks.sleep(5s)
+        turns.wait_in_line()
+        Snapshots.has_expired(0)
+      },
+    ),
+  )
+
+  expect not had_expired and Snapshots.has_expired(hold.serial)
 }

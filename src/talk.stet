@@ -8,6 +8,7 @@ import ./protocol { Query, Request }
 import ./refusal { Refusal }
 import ./session { Session }
 import ./snapshots { Hold, Snapshots }
+import ./turns
 
 const max_line_size = 1024  // This leaves room for a command with the longest label.
 
@@ -57,6 +58,12 @@ pub fn handle_connection(edit connection: listener.Connection) {
     // Even a silent client lets go of its snapshot as soon as that expires.
     received =
       connection.read_line_or(max_line_size, snapshots.expiry, () => is_outdated(client.state))
+
+    // Even a small request could run out of memory while a reload has all of it.
+    if received is not none {
+      turns.wait_in_line() catch _ { fail listener.EndReason.aborted }
+    }
+
     if is_outdated(client.state) { client.state = :expired }
     line = received else continue
 
@@ -85,7 +92,13 @@ fn respond(edit connection: listener.Connection, edit client: Client, line: [u8]
 
   // A search of a large catalog takes long enough to hold up the other connections.
   session = client.state.session()
-  cores.compute(() => session.answer(query) + "\n") else fail listener.EndReason.aborted
+  reply = turns.beside_others(
+    () => cores.compute(() => session.answer(query) + "\n")
+  ) catch tasks.CancelReason(_) {
+    none
+  }
+
+  reply else fail listener.EndReason.aborted
 }
 
 // By itself, `send` holds a reply back if more requests have arrived, however long those take.

@@ -11,7 +11,7 @@ from concurrent.futures import ThreadPoolExecutor
 from contextlib import contextmanager
 
 sys.dont_write_bytecode = True
-from memory_limit import Client, running_server, wait_until
+from memory_limit import Client, catalog_of_size, running_server, wait_until
 
 
 def large_catalog():
@@ -78,5 +78,18 @@ def check_busy_server():
             load(publish, source + " " * 7)
 
 
+def check_opening():
+    """An OPEN that has to wait for a reload doesn't get a session which that has already expired."""
+    def reopen(client):
+        assert client.ask("OPEN").get("total") == 11_000
+
+    source = catalog_of_size(11_000)  # Loading it again takes over half of the memory.
+    with running_server("64M", "--keep-snapshots", "1", catalog=source) as publish:
+        with repeating(reopen, [Client() for _ in range(4)]):
+            for version in range(1, 21):
+                load(publish, source + " " * version)
+
+
 if __name__ == "__main__":
     check_busy_server()
+    check_opening()
