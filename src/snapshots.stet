@@ -5,6 +5,7 @@ import io
 import runtime
 import settings
 import tasks { CancelReason, StopReport }
+import server/listener
 import ./catalog { Catalog }
 import ./turns
 
@@ -12,6 +13,7 @@ const check_interval = 2s
 
 pub const expiry = tasks.Notify.new()  // A snapshot may have expired.
 const released = tasks.Notify.new()    // A session has let go of one that had.
+const reloaded = tasks.Notify.new()    // A reload has ended, whether or not it succeeded.
 
 // `serial` counts the snapshots that came before this one since the server started.
 pub data Snapshot { serial: Size, catalog: Frozen<Catalog> }
@@ -23,6 +25,7 @@ pub type Shelf {
   keep: KeepCount,
   oldest_usable: Size = 0,  // Every snapshot with a lower serial has expired.
   held: List<Size> = [],    // the serial of each Hold, in no order
+  reloading: Bool = false,
 }
   // The newest snapshot never expires.
   claim not @has_expired(@snapshot.serial)
@@ -35,6 +38,8 @@ pub shared port Snapshots = Shelf {
   release,
   expire_oldest,
   is_any_expired_held,
+  set_reloading,
+  is_reloading,
 }
 
 // A session has one of these for as long as it keeps its snapshot in memory.
@@ -43,6 +48,13 @@ pub unique type Hold { pub readonly serial: Size } cleanup Snapshots.release(ser
 pub fn Hold.new(serial: Size) -> Hold {
   Snapshots.hold(serial)
   Hold { serial }
+}
+
+unique type Reloading {} cleanup Snapshots.set_reloading(false)
+
+fn Reloading.new() -> Reloading {
+  Snapshots.set_reloading(true)
+  Reloading {}
 }
 
 pub fn Shelf.new(take catalog: Frozen<Catalog>, keep: KeepCount) -> Shelf {
@@ -103,6 +115,26 @@ fn Shelf.release(edit self, serial: Size) {
 
 fn Shelf.is_any_expired_held(self) -> Bool { @held.any(serial => @has_expired(serial)) }
 
+fn Shelf.set_reloading(edit self, reloading: Bool) {
+  @reloading = reloading
+  if not reloading { reloaded.wake_all() }
+}
+
+fn Shelf.is_reloading(self) -> Bool { @reloading }
+
+// Runs a wait for memory. If that gives up while a reload has the memory, it's run again afterward.
+pub fn despite_reloads(wait: fn() fails listener.EndReason) {
+  loop {
+    return wait() catch :full {
+      if Snapshots.is_reloading() and reloaded.wait_until(() => not Snapshots.is_reloading()) {
+        continue
+      }
+
+      fail listener.EndReason.full
+    }
+  }
+}
+
 pub fn load(file: Path) -> Frozen<Catalog> { parse(io.read(file)) }
 
 // Publishes a new snapshot whenever the file's contents change. If it can't be loaded, that's
@@ -123,6 +155,7 @@ pub fn follow(file: Path) {
 // Requests only have to wait for a reload that's crowded out beside them. Each attempt is isolated,
 // so that one which doesn't fit in memory doesn't end the server.
 fn reload(file: Path) -> Frozen<Catalog>? {
+  _reloading = Reloading()
   turns.beside_others(() => tasks.isolated(() => {
     tasks.cancel_when(() => load_if_changed(file), wait_until_crowded)
   })) catch StopReport(_) | CancelReason(_) | io.Error { reason: :canceled, .. } {

@@ -106,3 +106,29 @@ test "a request that waits for a reload is carried out before any snapshot expir
 
   expect not had_expired and Snapshots.has_expired(hold.serial)
 }
+
+test "a wait for memory isn't refused because of a reload, but may be once that has ended"
+    with Snapshots = new_shelf() {
+  has_room_after = each(false, true)
+  (has_reserved, _) = simulate(
+    only: [],
+    () => tasks.all(
+      () => {
+        despite_reloads(() => {
+          _ = tasks.sleep(30s)
+          if Snapshots.is_reloading() or not has_room_after { fail listener.EndReason.full }
+        }) catch :full {
+          return false
+        }
+
+        true
+      },
+      () => {
+        _reloading = Reloading()
+        _ = tasks.sleep(5m)
+      },
+    ),
+  )
+
+  expect has_reserved == has_room_after
+}

@@ -75,12 +75,12 @@ pub fn handle_connection(edit connection: listener.Connection) {
       continue
     }
 
-    send_now(edit connection, edit client, reply)
+    send_now(edit connection, edit client, reply.value)
   }
 }
 
 // Returns the reply, with its newline.
-fn respond(edit connection: listener.Connection, edit client: Client, line: [u8]) -> Text {
+fn respond(edit connection: listener.Connection, edit client: Client, line: [u8]) -> Frozen<Text> {
   // A blank line changes nothing, whether or not a session is open or has expired.
   claim if protocol.is_blank(line) {
     fails Refusal.blank_line and identical(client.state, old client.state)
@@ -88,14 +88,25 @@ fn respond(edit connection: listener.Connection, edit client: Client, line: [u8]
 
   query = client.state.carry_out(protocol.parse(line))
   needed = client.state.session().memory_to_answer(query)
-  watching_expiry(edit client, () => connection.reserve_memory(needed))
+  watching_expiry(
+    edit client,
+    () => snapshots.despite_reloads(() => connection.reserve_memory(needed)),
+  )
+  build_reply(client.state.session(), query)
+}
 
+// The reply is Frozen so that it doesn't count as the connection's own memory. When memory is
+// short, the runtime stops any task that holds much.
+fn build_reply(session: Session, query: Query) -> Frozen<Text> {
   // A search of a large catalog takes long enough to hold up the other connections.
-  session = client.state.session()
-  reply = turns.beside_others(
-    () => cores.compute(() => session.answer(query) + "\n")
-  ) catch tasks.CancelReason(_) {
-    none
+  reply = turns.with_room(
+    () => cores.compute(() => Frozen.of(session.answer(query) + "\n"))
+  ) catch e {
+    match e {
+      Refusal(refusal) => fail refusal
+      tasks.StopReport { reason: :memory, .. } => fail listener.EndReason.full
+      tasks.StopReport(_) | tasks.CancelReason(_) => none
+    }
   }
 
   reply else fail listener.EndReason.aborted
@@ -217,7 +228,7 @@ pub fn send_goodbye(socket: net.Conn, reason: listener.EndReason) {
   claim if reason is :full | :stopped(:memory) { Net.write called }
 
   match reason {
-    :full => _ = Net.write(socket, protocol.error_line("server_full"))
+    :full | :stopped(:memory) => _ = Net.write(socket, protocol.error_line("server_full"))
     :too_long => _ = Net.write(socket, protocol.error_line("line_too_long"))
     :draining | :idle | :stopped(_) | :closed | :aborted => {}
   }
