@@ -141,6 +141,12 @@ test "the memory that's reserved for a reply would hold it twice over" (sizes: [
   expect session.memory_to_answer(query) >= 2 * session.answer(query).size
 }
 
+test "the memory that's reserved for a page allows for a name that JSON has to escape" {
+  session = open_products([(`\u0001`.repeat(2000), "hats", `"price": 1`)])
+  query = Query.page(PageRequest { order: :name, number: 1, size: 1000 })
+  expect session.memory_to_answer(query) >= 2 * session.answer(query).size
+}
+
 test "nothing is named when no single removal would help" {
   var session = open_shop()
   for line in ["ADD color black", "ADD size S", "ADD category home"] { _ = session.send(line) }

@@ -7,7 +7,11 @@ import json
 import os
 import socket
 import subprocess
+import sys
 from concurrent.futures import ThreadPoolExecutor
+
+sys.dont_write_bytecode = True
+from memory_limit import Client, running_server
 
 PORT = int(os.environ["PORT"])
 PRODUCT_COUNT = 20_000
@@ -51,6 +55,33 @@ def check_crowd():
         list(pool.map(browse, streams))
 
 
+def ask_for_long_names(name):
+    """Thirty clients ask at once for 1,000 products with this name. Returns how many get them."""
+    products = [
+        {"id": f"p{n}", "name": name, "category": "paints", "variants": [{"sku": "s", "price": 1}]}
+        for n in range(1000)]
+
+    def has_page(client):
+        reply = client.reply()
+        if reply == {"error": "server_full"}:
+            return False
+        assert [row["name"] for row in reply["products"]] == 1000 * [name]
+        return True
+
+    with running_server("64M", catalog=json.dumps({"price_bands": [], "products": products})):
+        clients = [Client() for _ in range(30)]
+        assert all(client.ask("OPEN")["total"] == 1000 for client in clients)
+        for client in clients:
+            client.send("PAGE name 1 1000\n")
+        with ThreadPoolExecutor(len(clients)) as pool:
+            return sum(pool.map(has_page, clients))
+
+
+def check_long_names():
+    assert ask_for_long_names("a" * 2000) == 30
+    assert ask_for_long_names("\x01" * 2000) >= 1
+
+
 def main():
     write_catalog()
     command = [os.environ["PROGRAM"], "--listen", f"127.0.0.1:{PORT}", "--catalog", "catalog.json"]
@@ -68,3 +99,4 @@ def main():
 
 if __name__ == "__main__":
     main()
+    check_long_names()
