@@ -1,3 +1,4 @@
+import ./catalog_file
 import ./samples { outfitter, shop }
 
 fn open_shop() -> Session { Session(Frozen.of(catalog.parse(shop))) }
@@ -145,6 +146,36 @@ test "the memory that's reserved for a page allows for a name that JSON has to e
   session = open_products([(`\u0001`.repeat(2000), "hats", `"price": 1`)])
   query = Query.page(PageRequest { order: :name, number: 1, size: 1000 })
   expect session.memory_to_answer(query) >= 2 * session.answer(query).size
+}
+
+type Repeats = Int where 1 <= it <= 120
+
+// Any of the texts may be the long one, and may be made of any character that the file allows.
+test "the memory that's reserved would hold the rows three times, whatever their texts have" (
+  drawn: Char,
+  repeats: [Repeats; 4],
+) {
+  letter = each("{drawn}", "\"", "\\", "\n", "{Char(1)}")
+  (id, name, sku) =
+    (letter.repeat(repeats[0] * 4), letter.repeat(repeats[1] * 4), letter.repeat(repeats[2] * 4))
+  color = (catalog_file.Label.of(letter) else "\"").repeat(repeats[3])
+  var session = Session(Frozen.of(catalog.parse("""
+    \{"price_bands": [9], "products": [\{
+      "id": {json.quote(id)}, "name": {json.quote(name)}, "category": "hats", "variants": [
+        \{"sku": {json.quote(sku)}, "price": 1, "color": {json.quote(color)}},
+        \{"sku": "{"s".repeat(sku.size + 1)}", "price": 2}]}]}
+    """)))
+  for line in ["ADD color {color}", each("STATUS", "ADD price 9+")] { _ = session.send(line) }
+
+  for query in [
+    Query.status,
+    :refreshed([NamedChoice { facet: "size", value: color }]),
+    :counts("color"),
+    :page(PageRequest { order: :name, number: 1, size: 1 }),
+  ] {
+    rows_size = session.answer(query).size - 100  // That's about what comes around the rows.
+    expect session.memory_to_answer(query) >= 3 * rows_size
+  }
 }
 
 test "nothing is named when no single removal would help" {
