@@ -1,11 +1,12 @@
 // Estimates the memory that a reply takes to build and send, so that it can be reserved first. The
 // search's own memory is left out, since no connection holds that while it waits for its client.
+import json
 import ./names { NamedChoice, NamedFacet, Names }
 import ./pages { max_page_size, PageSize }
 import ./products { Choice, Facet, max_facets, Product }
 
 const row_overhead = 80  // bytes of JSON in a row, apart from its texts
-const copies = 4         // the row itself, a buffer that grows by doubling, and the finished line
+const json_copies = 3    // a buffer that grows by doubling, and the finished line
 
 // One snapshot's needs, in bytes.
 pub type MemoryNeeds {
@@ -47,26 +48,32 @@ pub fn for_status(filters: [Choice], names: Names) -> Int {
 pub fn for_refresh(filters: [Choice], dropped: [NamedChoice], names: Names) -> Int {
   proved require names.knows_all(filters)
 
-  rows = dropped.map(filter => copies * (row_overhead + filter.facet.size + filter.value.size))
+  rows = dropped.map(filter => for_row([filter.facet, filter.value]))
   for_status(filters, names).saturating_add(add_up(rows))
 }
 
 pub fn for_facets(facets: [NamedFacet]) -> Int {
-  add_up(facets.map(facet => copies * (row_overhead + facet.name.size)))
+  add_up(facets.map(facet => for_row([facet.name])))
 }
 
 fn for_choices(choices: [Choice], names: Names) -> Int {
   proved require names.knows_all(choices)
 
-  add_up(choices.map(choice => {
-    copies * (row_overhead + names.facet_name(choice.facet).size + names.name_of(choice).size)
-  }))
+  add_up(choices.map(choice => for_row([names.facet_name(choice.facet), names.name_of(choice)])))
 }
 
 fn for_listing(product: Product) -> Int {
-  sku_size: Size = product.variants.max_by(variant => variant.sku.size)?.sku.size else 0
-  copies * (row_overhead + product.id.size + product.name.size + sku_size)
+  sku = product.variants.map(variant => for_text(variant.sku)).max() else 0
+  for_row([product.id, product.name]).saturating_add(sku)
 }
+
+// A row is held once as a record, and again in each copy of its JSON.
+fn for_row(texts: [Str]) -> Int {
+  add_up(texts.map(text => for_text(text))).saturating_add((1 + json_copies) * row_overhead)
+}
+
+// JSON takes up to six bytes for one of the text's.
+fn for_text(text: Str) -> Int { text.size + json_copies * json.quote(text).size }
 
 // The sum saturates, since the largest Int is as far beyond any machine as a larger need would be.
 fn add_up(needs: [Int]) -> Int {
