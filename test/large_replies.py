@@ -8,6 +8,7 @@ import os
 import socket
 import subprocess
 import sys
+import time
 from concurrent.futures import ThreadPoolExecutor
 
 sys.dont_write_bytecode = True
@@ -55,7 +56,7 @@ def check_crowd():
         list(pool.map(browse, streams))
 
 
-def ask_for_long_names(name):
+def ask_for_long_names(name, pause=0):
     """Thirty clients ask at once for 1,000 products with this name. Returns how many get them."""
     products = [
         {"id": f"p{n}", "name": name, "category": "paints", "variants": [{"sku": "s", "price": 1}]}
@@ -73,6 +74,7 @@ def ask_for_long_names(name):
         assert all(client.ask("OPEN")["total"] == 1000 for client in clients)
         for client in clients:
             client.send("PAGE name 1 1000\n")
+        time.sleep(pause)
         with ThreadPoolExecutor(len(clients)) as pool:
             return sum(pool.map(has_page, clients))
 
@@ -80,6 +82,12 @@ def ask_for_long_names(name):
 def check_long_names():
     assert ask_for_long_names("a" * 2000) == 30
     assert ask_for_long_names("\x01" * 2000) >= 1
+
+
+def check_slow_readers():
+    """However short the unread replies make the memory, none of them is cut off."""
+    for size in [1000, 2000, 4000]:
+        assert ask_for_long_names("a" * size, pause=4) >= 1
 
 
 def main():
@@ -100,3 +108,4 @@ def main():
 if __name__ == "__main__":
     main()
     check_long_names()
+    check_slow_readers()
