@@ -12,6 +12,9 @@ import ./turns
 
 const max_line_size = 1024  // This leaves room for a command with the longest label.
 
+// When memory is short, the listener resets a client that pauses during any larger write.
+const max_piece_size = 64 << 10
+
 pub const options: listener.Options = listener.Options {
   idle_timeout: 30m,
   request_read_timeout: 30s,
@@ -115,7 +118,7 @@ fn build_reply(session: Session, query: Query) -> Frozen<Text> {
 // By itself, `send` holds a reply back if more requests have arrived, however long those take.
 fn send_now(edit connection: listener.Connection, edit client: Client, line: Str) {
   watching_expiry(edit client, () => {
-    connection.send(line)
+    for piece in line.bytes.chunks(max_piece_size) { connection.send(piece) }
     connection.flush()
   })
 }
