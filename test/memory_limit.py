@@ -42,6 +42,10 @@ def wait_until(condition, what, seconds=60):
         time.sleep(0.05)
 
 
+class DidNotStart(Exception):
+    """Holds the server's exit code, and its log."""
+
+
 @contextmanager
 def running_server(memory, *flags, catalog=10):
     """Gives a function that replaces the catalog, and has the server reload it."""
@@ -56,7 +60,8 @@ def running_server(memory, *flags, catalog=10):
             [*command, *flags], env={**os.environ, "STET_MEMORY": memory},
             stdout=subprocess.PIPE, stderr=log)
     try:
-        assert server.stdout.readline().startswith(b"listening"), read_log()
+        if not server.stdout.readline().startswith(b"listening"):
+            raise DidNotStart(server.wait(20), read_log())
         yield publish
         server.terminate()
         assert server.wait(20) == 0, read_log()
