@@ -1,8 +1,11 @@
 #!/usr/bin/env python3
 """Starts the built server with too little memory for its catalog, or only just enough.
 
-PROGRAM is the server's path, and PORT is a free port.
+PROGRAM is the server's path, PORT is a free port, and SEED may choose other sizes.
 """
+import json
+import os
+import random
 import sys
 
 sys.dont_write_bytecode = True
@@ -35,5 +38,40 @@ def check_large_catalog():
     assert starts(256, source, check)
 
 
+def shapes(rng):
+    """Gives the products of catalogs in which different things take the memory."""
+    def product(n, name="", variant_count=1, color=None):
+        variants = [{"sku": "", "price": n, "color": color}] * variant_count
+        return {"id": str(n), "name": name, "category": "c", "variants": variants}
+
+    def about(size):
+        return rng.randrange(size, 2 * size)
+
+    yield [product(n) for n in range(about(50_000))]
+    yield [product(0, variant_count=about(100_000))]
+    yield [product(n, color=str(n)) for n in range(about(20_000))]
+    yield [product(n, color='"' * 490 + str(n)) for n in range(about(3000))]
+    yield [product(n, name="\x01" * about(50_000)) for n in range(30)]
+
+
+def check_least_memory(products):
+    """A search for the least memory that the server starts with only finds limits that work."""
+    def check(client):
+        for line in ["OPEN", "COUNTS", "PAGE price 1", "ADD category c", "COUNTS", "PAGE name 1"]:
+            assert client.ask(line).get("total") == len(products), (line, megabytes)
+
+    source = json.dumps({"price_bands": [], "products": products})
+    too_little, enough = 8, 136
+    while enough - too_little > 1:
+        megabytes = (too_little + enough) // 2
+        if starts(megabytes, source, check):
+            enough = megabytes
+        else:
+            too_little = megabytes
+    assert enough < 136, "it never started"
+
+
 if __name__ == "__main__":
     check_large_catalog()
+    for shape in shapes(random.Random(int(os.environ.get("SEED", 0)))):
+        check_least_memory(shape)
