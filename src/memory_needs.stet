@@ -1,17 +1,21 @@
 // Estimates the memory that a reply takes to build and send, so that it can be reserved first. The
-// search's own memory is left out, since no connection holds that while it waits for its client.
+// search's own memory isn't reserved, since no connection holds that while it waits for its client.
 import json
 import ./names { NamedChoice, NamedFacet, Names }
-import ./pages { max_page_size, PageSize }
+import ./pages { default_page_size, max_page_size, PageSize }
 import ./products { Choice, Facet, max_facets, Product }
 
 const row_overhead = 80  // bytes of JSON in a row, apart from its texts
-const json_copies = 3    // a buffer that grows by doubling, and the finished line
+const json_copies = 3  // a buffer that grows by doubling, and the finished line
+const hit_size = 128  // a search's hit, a list that grows by doubling, and the room to sort it
+const layer_size = 32  // a word in each of the bit sets that a search has at once
+const running_size = 1 << 20  // the listener, its helper threads and one connection
 
 // One snapshot's needs, in bytes.
 pub type MemoryNeeds {
   facets: [Int; max_facets],
   largest_listings: List<Int>,  // a full page of them, largest first
+  search: Int,
 }
 
 pub fn MemoryNeeds.new(all: [Product], names: Names) -> MemoryNeeds {
@@ -20,8 +24,10 @@ pub fn MemoryNeeds.new(all: [Product], names: Names) -> MemoryNeeds {
     facets[facet.number()] = for_choices(names.choices_of(facet), names)
   }
 
+  layer_count: Size = all.map(product => product.variants.size).max() else 0
   MemoryNeeds {
     facets,
+    search: add_up([all.size.saturating_mul(hit_size), layer_count * layer_size]),
     largest_listings: all
       .map(product => for_listing(product))
       .sorted()
@@ -36,6 +42,11 @@ pub fn MemoryNeeds.for_counts(self, facets: [Facet]) -> Int {
 
 pub fn MemoryNeeds.for_page(self, size: PageSize) -> Int {
   add_up(@largest_listings.first_items(size))
+}
+
+// Enough for one shopper to get a full COUNTS, or a page of the usual size, with its search.
+pub fn MemoryNeeds.for_serving(self) -> Int {
+  add_up([max(add_up(@facets), @for_page(default_page_size)), @search, running_size])
 }
 
 // A filter may be named again as a suggestion.

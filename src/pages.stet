@@ -2,6 +2,7 @@
 import ./meaning { is_named_before }
 import ./products { Hit }
 
+pub const default_page_size = 20
 pub const max_page_size = 1000
 
 pub type Order = name | price | price_desc

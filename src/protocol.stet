@@ -3,7 +3,7 @@ must not panic
 
 import json { Json }
 import ./names { NamedChoice, NamedFacet }
-import ./pages { Order, PageNumber, PageSize }
+import ./pages { default_page_size, Order, PageNumber, PageSize }
 import ./refusal { Refusal }
 import ./selection { SavedName }
 
@@ -30,8 +30,6 @@ pub type Query =
   | page(PageRequest)
 
 pub data PageRequest { order: Order, number: PageNumber, size: PageSize }
-
-const default_page_size = 20
 
 pub spec fn is_blank(line: [u8]) -> Bool {
   every byte in line { byte == ' ' or byte == '\t' }

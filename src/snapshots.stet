@@ -135,7 +135,27 @@ pub fn despite_reloads(wait: fn() fails listener.EndReason) {
   }
 }
 
-pub fn load(file: Path) -> Frozen<Catalog> { parse(io.read(file)) }
+// Loads the first catalog. Nothing limits that, so whether it fits is only known afterward.
+pub fn load(file: Path) -> Frozen<Catalog> {
+  first = parse(io.read(file))
+  limit = runtime.read(:memory_limit) else return first
+
+  // The runtime's reading may be 10 ms old, and mustn't include what only loading needed.
+  _ = tasks.sleep(20ms)
+  needed = (runtime.read(:memory) else 0).saturating_add(first.memory_needs.for_serving())
+
+  // Past three quarters of the limit, the runtime stops work that needs much memory.
+  least_limit = needed.saturating_add(needed / 3)
+  if least_limit > limit {
+    megabytes = least_limit.ceil_div(1 << 20)
+    fail settings.invalid(
+      "--catalog",
+      "doesn't fit in memory: serving it takes a STET_MEMORY of at least {megabytes}M",
+    )
+  }
+
+  first
+}
 
 // Publishes a new snapshot whenever the file's contents change. If it can't be loaded, that's
 // logged, and the last good snapshot stays.

@@ -61,14 +61,14 @@ def check_least_memory(products):
             assert client.ask(line).get("total") == len(products), (line, megabytes)
 
     source = json.dumps({"price_bands": [], "products": products})
-    too_little, enough = 8, 136
+    too_little, enough = 15, 143  # STET_MEMORY can't be under 16M.
     while enough - too_little > 1:
         megabytes = (too_little + enough) // 2
         if starts(megabytes, source, check):
             enough = megabytes
         else:
             too_little = megabytes
-    assert enough < 136, "it never started"
+    assert enough < 143, "it never started"
 
 
 if __name__ == "__main__":
