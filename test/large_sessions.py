@@ -1,0 +1,87 @@
+#!/usr/bin/env python3
+"""Runs the built server with little memory, and takes choices away from twenty large sessions.
+
+PROGRAM is the server's path, and PORT is a free port.
+"""
+import json
+import sys
+from concurrent.futures import ThreadPoolExecutor
+
+sys.dont_write_bytecode = True
+from busy_reload import load, new_session
+from memory_limit import running_server
+
+
+def label(number):
+    return f"{number:0500}"
+
+
+def sessions_that_saved(selections):
+    """Returns twenty sessions, each of which has saved selection k as s<k>."""
+    def prepare(session):
+        for k, filters in enumerate(selections):
+            adds = [f"ADD {filter['facet']} {filter['value']}" for filter in filters]
+            lines = ["CLEAR", *adds, f"SAVE s{k}"]
+            session.send("\n".join(lines) + "\n")
+            assert all(session.stream.readline().startswith(b'{"snapshot"') for _ in lines)
+        return session
+
+    with ThreadPoolExecutor(4) as pool:
+        return list(pool.map(prepare, [new_session() for _ in range(20)]))
+
+
+def check_lost_band():
+    tags = [[label(50 * k + n) for n in range(50)] for k in range(100)]
+    band = {"facet": "price", "value": "0-4999"}
+    selections = [[band] + [{"facet": "tag", "value": tag} for tag in own] for own in tags]
+
+    def catalog(band_start, price):
+        return json.dumps({"price_bands": [band_start], "facets": [{"name": "tag"}], "products": [
+            {"id": f"p{k}", "name": "Kit", "category": "kits", "attributes": {"tag": tags[k]},
+             "variants": [{"sku": f"p{k}", "price": price}]}
+            for k in range(100)]})
+
+    with running_server("64M", catalog=catalog(5000, 1)) as publish:
+        bystander = new_session()
+        sessions = sessions_that_saved(selections)
+        load(publish, catalog(6000, 1))
+        for session in sessions:
+            status = session.ask("REFRESH")
+            assert (status.get("total"), status.get("dropped")) == (1, [band]), status
+            assert status["filters"] == selections[99][1:]
+        assert bystander.ask("REFRESH")["total"] == 100
+
+        load(publish, catalog(5000, 3))
+        choices = bystander.ask("COUNTS")["choices"]
+        assert [row["count"] for row in choices if row["facet"] == "tag"] == 5000 * [1]
+        for session in sessions:
+            assert session.ask("REFRESH")["dropped"] == []
+            status = session.ask("RESTORE s7")
+            assert (status["total"], status["filters"]) == (1, selections[7])
+
+
+def check_lost_colors():
+    def catalog(colors):
+        return json.dumps({"price_bands": [], "products": [
+            {"id": f"p{n}", "name": "Paint", "category": "paints",
+             "variants": [{"sku": f"p{n}", "color": color, "price": 1}]}
+            for n, color in enumerate(colors)]})
+
+    first = catalog(map(label, range(6400)))
+    with running_server("64M", catalog=first) as publish:
+        sessions = sessions_that_saved(
+            [[{"facet": "color", "value": label(64 * k + n)} for n in range(64)] for k in range(100)])
+        opened = sessions[0].ask("STATUS")["snapshot"]
+        load(publish, catalog(["other"]))
+        for session in sessions:
+            assert session.ask("REFRESH") == {"error": "session_too_large"}
+            status = session.ask("RESTORE s0")
+            assert (status["total"], status["snapshot"]) == (64, opened)
+            assert all("error" not in session.ask(f"FORGET s{k}") for k in range(100))
+            assert session.ask("REFRESH")["total"] == 1
+        load(publish, first)
+
+
+if __name__ == "__main__":
+    check_lost_band()
+    check_lost_colors()
