@@ -203,6 +203,21 @@ pub fn shop_near_the_limit(edit rng: Rng) -> (Shop, List<Filter>) {
   (shop, filters)
 }
 
+// A shop with a product in each of these categories.
+pub fn shop_of(categories: [Text]) -> Shop {
+  Shop {
+    price_bands: [3, 6],
+    facets: none,
+    choice_order: none,
+    products: categories.map(category => Product {
+      id: category,
+      name: "",
+      category,
+      variants: [],
+    }),
+  }
+}
+
 // ## Searching
 
 fn Shop.facet_names(self) -> List<Text> {
@@ -286,7 +301,7 @@ Row is Json { writes_null = true }
 data Counts is Json { total: Int, choices: List<Row> }
 data Page is Json { total: Int, page: Int, pages: Int, products: List<Listing> }
 
-// The limits on steps and saved selections are left to selection.tests.
+// The limit on saved selections is left to selection.tests.
 pub data Session {
   shop: Shop,
   snapshot: Text,
@@ -297,12 +312,14 @@ pub data Session {
 
 pub fn refusal(code: Str) -> Text { `{"error":"` + code + `"}` }
 
-// The caller makes a new Session for OPEN, and puts the newest shop in this one for REFRESH.
+// The caller makes a new Session for OPEN, and puts the newest shop in this one for REFRESH. If
+// that's refused, it puts the old one back.
 pub fn Session.reply(edit self, request: Request) -> Text {
   facets = @shop.facet_names()
   match request {
     :blank(_) => return refusal("blank_line")
     :open => {}
+    :refresh if @lacked().size > 256 => return refusal("session_too_large")
     :refresh => {
       dropped = @filters.filter(filter => not @shop.offers(filter))
       @filters.retain(filter => not dropped.has(filter))
@@ -339,8 +356,15 @@ fn Session.lacks_one(self, filters: [Filter]) -> Bool {
   filters.any(filter => not @shop.offers(filter))
 }
 
+// The different choices in the steps and the saved selections that the shop doesn't have.
+fn Session.lacked(self) -> Set<Filter> {
+  Set.of((@earlier + @saved.values()).flat_map(filters => filters))
+    .filter(filter => not @shop.offers(filter))
+}
+
 fn Session.select(edit self, take filters: List<Filter>) {
   if filters != @filters { @earlier.push(@filters) }
+  @earlier = @earlier.last_items(100)
   @filters = filters
 }
 

@@ -52,6 +52,11 @@ pub fn Remembered.move(edit self, from: Names, to: Names, edit shared: SharedNam
   claim @suits(to) and @keeps(to, old self, from)
   claim are_names_in(shared, from)
 
+  // A name takes far more memory than a number, so only a choice that's gone is kept by name.
+  claim if self is :named(kept) {
+    every name in kept { not to.has(name) }
+  }
+
   named = @spelled(from)
   found = to.find_each(named)
   if found.size == named.size {

@@ -1,4 +1,6 @@
+import random
 import ./catalog_file
+import ./plain_server
 import ./samples { outfitter, shop }
 
 fn open_shop() -> Session { Session(Frozen.of(catalog.parse(shop))) }
@@ -444,4 +446,49 @@ test "the memory that's reserved for the reply to REFRESH allows for the filters
   query = Query.refreshed(session.move_to(Frozen.of(catalog.parse(outfitter))))
   expect session.answer(query).contains(brand)
   expect session.memory_to_answer(query) >= 2 * session.answer(query).size
+}
+
+// Each move lacks about as many choices as a session may remember, sometimes with earlier losses.
+test "a session that loses many choices gets the plain server's replies" (seed: u64) {
+  set_time_limit(120s)
+  var rng = random.new(seed), categories = List.filled_by(270, n => "c{n}")
+  var plain = plain_server.Session { shop: plain_server.shop_of(categories), snapshot: "" }
+  plain.snapshot = catalog.version_of(json.encode(plain.shop))
+  var session = Session(Frozen.of(catalog.parse(json.encode(plain.shop))))
+  for at, part in categories.chunks(54).list() {
+    session.apply(:clear)
+    for value in part {
+      session.apply(:add(NamedChoice { facet: "category", value }))
+    }
+
+    session.apply(:save("s{at}"))
+    filters = part.map(value => plain_server.Filter { facet: "category", value })
+    steps = [plain.filters] + List.filled_by(filters.size, size => copy filters[..size])
+    plain.earlier = (plain.earlier + steps).last_items(100)
+    plain.saved["s{at}"] = filters
+    plain.filters = filters
+  }
+
+  for _ in 0..4 {
+    rng.shuffle(edit categories)
+    lost = [rng.below(271), 255 + rng.below(4)][min(rng.below(4), 1)]
+    var moved = plain_server.Session { ..plain, shop: plain_server.shop_of(categories[lost..]) }
+    source = json.encode(moved.shop)
+    moved.snapshot = catalog.version_of(source)
+    expected = moved.reply(:refresh)
+    if not expected.contains("error") { plain = moved }
+    newest = Frozen.of(catalog.parse(source))
+    reply = session.answer(:refreshed(session.move_to(newest))) catch refusal {
+      plain_server.refusal(refusal.name)
+    }
+
+    expect reply == expected
+
+    name = "s{rng.below(5)}"
+    other: plain_server.Request = if rng.below(4) == 0 { :forget(name) } else { :restore(name) }
+    for request in [other, :back] {
+      answer = session.send(request.line()) catch refusal { plain_server.refusal(refusal.name) }
+      expect answer == plain.reply(request)
+    }
+  }
 }
