@@ -35,6 +35,7 @@
 - A request that leaves the filters as they were isn't a step for `BACK`. `CLEAR` and `RESTORE` can be undone, but `SAVE` and `FORGET` can't.
 - `REFRESH` is never a step for `BACK`, and adds or removes none. So if it drops the filter that I added last, the next `BACK` gives the filters that I already have.
 - A step that `BACK` is refused for stays the latest, so `BACK` can't reach the steps before it until its choice comes back.
+- The limit of 256 on the choices that a session's steps and saved selections lack is only checked by a `REFRESH` that would move it. The current filters don't count. If the steps alone are over it, `FORGET` can't help, but `BACK`, later changes or `OPEN` can.
 - `dropped` is only about the current filters. A dropped filter isn't selected again when its choice comes back.
 - Saving under a name that's in use replaces that selection.
 - Saved selections end with their session, also when it expires.

@@ -640,6 +640,31 @@ test "clients that refresh during a reload each see one whole snapshot, and are 
   })
 }
 
+test "a REFRESH that would lack over 256 choices changes nothing, until some are forgotten" {
+  with_server(() => {
+    publish(paint_shop())
+    opened = snapshot("a", "OPEN")
+    _ = send("a", "ADD color c256")
+    for request in ["SAVE one", "CLEAR"] { _ = send("a", request) }
+    for n in 0..256 { _ = send("a", "ADD color c{n}") }
+
+    before = send("a", "SAVE many")
+    publish(shop)
+    expect send("a", "REFRESH") == `{"error":"session_too_large"}`
+    expect send("a", "STATUS") == before and before.contains(opened)
+
+    if each(true, false) {
+      _ = send("a", "FORGET one")
+      expect total("a", "REFRESH") == 4
+      expect send("a", "RESTORE many") == `{"error":"no_such_choice"}`
+    } else {
+      // It still expires with the snapshot that it stayed on.
+      for edition in 1..=2 { publish(red_boots(edition)) }
+      expect send("a", "STATUS") == `{"error":"expired"}`
+    }
+  })
+}
+
 // ## Against a plain server
 
 // A session of the plain server, and which of the files it's on.

@@ -3,96 +3,118 @@ import ./names { NamedChoice, Names }
 import ./products { Choice }
 import ./refusal { Refusal }
 
-// While the session's snapshot lacks one of the choices, they're all kept by name, since a later
-// snapshot may have it again.
-pub type Remembered = numbered(List<Choice>) | named(List<Frozen<NamedChoice>>)
+pub const max_gone = 256
 
-// The names that one move has copied out of the old snapshot. Steps mostly repeat each other's
-// filters, so without this a session could hold 200 copies of each.
-pub type SharedNames = Map<Choice, Frozen<NamedChoice>>
+// The choices that one session remembers and its snapshot lacks, which a later snapshot may have
+// again. These are the only names that a session keeps.
+pub type Gone = Set<NamedChoice>
 
-// They're numbered as this snapshot numbers them, unless it really lacks one.
-pub spec fn Remembered.suits(self, names: Names) -> Bool {
+// A choice of the snapshot, or the position of one that's gone.
+pub type Filter = present(Choice) | gone(u8)
+
+pub type Remembered = numbered(List<Choice>) | lacking(List<Filter>)
+
+spec fn Filter.suits(self, names: Names, gone: Gone) -> Bool {
+  match self {
+    :present(choice) => names.knows(choice)
+    :gone(at) => at < gone.size and not names.has(gone.key_at(at))
+  }
+}
+
+spec fn Filter.stands_for(self, name: NamedChoice, names: Names, gone: Gone) -> Bool {
+  match self {
+    :present(choice) => names.spells(choice, name.facet, name.value)
+    :gone(at) => at < gone.size and gone.key_at(at) == name
+  }
+}
+
+// They're numbered as this snapshot numbers them, except for those that it really lacks.
+pub spec fn Remembered.suits(self, names: Names, gone: Gone) -> Bool {
   match self {
     :numbered(choices) => names.knows_all(choices)
-    :named(named) => any name in named { not names.has(name) }
+    :lacking(filters) => (every filter in filters { filter.suits(names, gone) })
+      and any filter in filters { filter is :gone(_) }
   }
 }
 
 // These are the filters, in this order, as a client would name them.
-pub spec fn Remembered.stands_for(self, filters: [NamedChoice], names: Names) -> Bool {
+pub spec fn Remembered.stands_for(self, named: [NamedChoice], names: Names, gone: Gone) -> Bool {
   match self {
-    :numbered(choices) => names.calls_all(choices, filters)
-    :named(named) => named.size == filters.size
-      and every at, name in named { unshared(name) == filters[at] }
+    :numbered(choices) => names.calls_all(choices, named)
+    :lacking(filters) => filters.size == named.size
+      and every at, filter in filters { filter.stands_for(named[at], names, gone) }
   }
-}
-
-// No filter was lost, added or reordered on the way from one snapshot to the other.
-pub spec fn Remembered.keeps(self, to: Names, before: Remembered, from: Names) -> Bool {
-  every filters: List<NamedChoice> {
-    if before.stands_for(filters, from) { @stands_for(filters, to) }
-  }
-}
-
-pub spec fn are_names_in(shared: SharedNames, names: Names) -> Bool {
-  every choice, name in shared { names.spells(choice, name.facet, unshared(name).value) }
 }
 
 // Returns all of the filters, or refuses.
 pub fn Remembered.filters(self) -> List<Choice> fails Refusal {
   match self {
     :numbered(choices) => choices
-    :named(_) => fail Refusal.no_such_choice
-  }
-}
-
-pub fn Remembered.move(edit self, from: Names, to: Names, edit shared: SharedNames) {
-  proved require @suits(from) and are_names_in(shared, from)
-  claim @suits(to) and @keeps(to, old self, from)
-  claim are_names_in(shared, from)
-
-  // A name takes far more memory than a number, so only a choice that's gone is kept by name.
-  claim if self is :named(kept) {
-    every name in kept { not to.has(name) }
-  }
-
-  named = @spelled(from)
-  found = to.find_each(named)
-  if found.size == named.size {
-    self = :numbered(found)
-  } else if self is :numbered(choices) {
-    self = :named(share_names(choices, from, edit shared))
+    :lacking(_) => fail Refusal.no_such_choice
   }
 }
 
 // Returns the filters as a client would be shown them.
-fn Remembered.spelled(self, names: Names) -> List<NamedChoice> {
-  proved require @suits(names)
-  claim @stands_for(result, names)
+pub fn Remembered.spelled(self, names: Names, gone: Gone) -> List<NamedChoice> {
+  proved require @suits(names, gone)
+  claim every named: List<NamedChoice> { @stands_for(named, names, gone) == (named == result) }
 
   match self {
     :numbered(choices) => names.name_each(choices)
-    :named(named) => named.map(name => unshared(name))
+    :lacking(filters) => filters.map(filter => match filter {
+      :present(choice) => names.named(choice)
+      :gone(at) => copy gone.key_at(at)
+    })
   }
 }
 
-fn unshared(name: NamedChoice) -> NamedChoice { name }
-
-fn share_names(
-  choices: [Choice],
-  names: Names,
-  edit shared: SharedNames,
-) -> List<Frozen<NamedChoice>> {
-  proved require names.knows_all(choices) and are_names_in(shared, names)
-  claim are_names_in(shared, names)
-  claim result.size == choices.size
-    and every at, name in result { names.spells(choices[at], name.facet, unshared(name).value) }
-
-  var named = List<Frozen<NamedChoice>>()
-  for choice in choices {
-    named.push(shared.get_or_insert_by(choice, () => Frozen.of(names.named(choice))))
+// Numbers the filters for a snapshot, and adds those that it lacks to `gone`. It gives up as soon
+// as that has too many.
+pub fn Remembered.new(named: [NamedChoice], names: Names, edit gone: Gone) -> Remembered
+    fails Refusal {
+  proved require gone.size <= max_gone
+  claim if gone.size > max_gone { fails Refusal.session_too_large } else { succeeds }
+  claim if succeeds {
+    result.suits(names, gone) and result.stands_for(named, names, gone)
   }
 
-  named
+  claim gone.size >= old gone.size
+    and every at in 0..old gone.size { gone.key_at(at) == (old gone).key_at(at) }
+  claim every name: NamedChoice {
+    if gone.has(name) {
+      (old gone).has(name) or (named.has(name) and not names.has(name))
+    }
+  }
+
+  var filters = List<Filter>()
+  filters.reserve(named.size)
+  for done, name in named {
+    invariant old gone.size <= gone.size <= max_gone
+    invariant every at in 0..old gone.size { gone.key_at(at) == (old gone).key_at(at) }
+    invariant every other: NamedChoice {
+      if gone.has(other) {
+        (old gone).has(other) or (named.has(other) and not names.has(other))
+      }
+    }
+
+    invariant filters.size == done and every at, filter in filters {
+      filter.suits(names, gone) and filter.stands_for(named[at], names, gone)
+    }
+
+    if names.find(name.facet, name.value) is some(choice) {
+      filters.push(:present(choice))
+    } else if gone.position(name) is some(at) {
+      filters.push(:gone(u8(at)))
+    } else {
+      gone.add(name)
+      if gone.size > max_gone { fail Refusal.session_too_large }
+      filters.push(:gone(u8(gone.size - 1)))
+    }
+  }
+
+  if filters.any(filter => filter is :gone(_)) { return :lacking(filters) }
+  :numbered(filters.map(filter => {
+    :present(choice) = filter else panic("none is gone")
+    choice
+  }))
 }

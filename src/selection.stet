@@ -2,7 +2,7 @@
 import ./names { NamedChoice, Names }
 import ./products { Choice }
 import ./refusal { Refusal }
-import ./remembered { Remembered, SharedNames }
+import ./remembered { Gone, max_gone, Remembered }
 
 pub const max_filters = 256
 pub const max_steps_back = 100
@@ -14,15 +14,16 @@ pub type Selection {
   pub readonly filters: List<Choice> = [],      // in the order that they were added
   pub readonly earlier: List<Remembered> = [],  // with the latest last
   pub readonly saved: Map<Text, Remembered> = Map(),
+  pub readonly gone: Gone = Set(),  // what those two lacked at the last move
 }
-  claim @earlier.size <= max_steps_back and @saved.size <= max_saved
+  claim @earlier.size <= max_steps_back and @saved.size <= max_saved and @gone.size <= max_gone
 
 // Every filter, now or to go back to, is a choice of this snapshot. Those that can't be are kept by
 // name, and are never selected.
 pub spec fn Selection.suits(self, names: Names) -> Bool {
   names.knows_all(@filters)
-    and (every step in @earlier { step.suits(names) })
-    and every _, saved in @saved { saved.suits(names) }
+    and (every step in @earlier { step.suits(names, @gone) })
+    and every _, saved in @saved { saved.suits(names, @gone) }
 }
 
 // The filters went to `filters`. If that changed them, the old ones are now the latest to go back
@@ -146,26 +147,87 @@ pub fn Selection.forget(edit self, name: SavedName) fails Refusal {
 // The steps back and the saved selections are all still there, each with just the filters it had.
 pub spec fn remembers(after: Selection, to: Names, before: Selection, from: Names) -> Bool {
   after.earlier.size == before.earlier.size
-    and (every at, step in after.earlier { step.keeps(to, before.earlier[at], from) })
+    and (every at, step in after.earlier {
+      every named: List<NamedChoice> {
+        if before.earlier[at].stands_for(named, from, before.gone) {
+          step.stands_for(named, to, after.gone)
+        }
+      }
+    })
     and every name: Text {
-      after.saved.has(name) == before.saved.has(name)
-        and if before.saved.has(name) { after.saved[name].keeps(to, before.saved[name], from) }
+      after.saved.has(name) == before.saved.has(name) and every named: List<NamedChoice> {
+        if before.saved.has(name) and before.saved[name].stands_for(named, from, before.gone) {
+          after.saved[name].stands_for(named, to, after.gone)
+        }
+      }
     }
 }
 
+// A step back or a saved selection has this filter.
+spec fn Selection.recalls(self, name: NamedChoice, names: Names) -> Bool {
+  any named: List<NamedChoice> {
+    named.has(name)
+      and ((any step in @earlier { step.stands_for(named, names, @gone) })
+        or any _, saved in @saved { saved.stands_for(named, names, @gone) })
+  }
+}
+
+spec fn Selection.would_lack(self, gone: Gone, from: Names, to: Names) -> Bool {
+  every name: NamedChoice {
+    if gone.has(name) { @recalls(name, from) and not to.has(name) }
+  }
+}
+
+// After a move, the steps back and the saved selections would lack over 256 different choices.
+pub spec fn Selection.is_too_large(self, from: Names, to: Names) -> Bool {
+  any gone: Gone { gone.size > 256 and @would_lack(gone, from, to) }
+}
+
 // Returns the current filters that were dropped because `to` lacks them. This isn't a step.
-pub fn Selection.move(edit self, from: Names, to: Names) -> List<NamedChoice> {
+pub fn Selection.move(edit self, from: Names, to: Names) -> List<NamedChoice> fails Refusal {
   proved require @suits(from)
   spec had = from.name_each(old @filters)
-  claim to.calls_all(@filters, had.filter(name => to.has(name)))
-  claim result == had.filter(name => not to.has(name))
-  claim @suits(to) and remembers(self, to, old self, from)
+  claim if succeeds {
+    to.calls_all(@filters, had.filter(name => to.has(name)))
+      and result == had.filter(name => not to.has(name))
+      and @suits(to)
+      and remembers(self, to, old self, from)
+  } else {
+    fails Refusal.session_too_large and identical(self, old self) and @is_too_large(from, to)
+  }
 
-  var shared = SharedNames()
-  for edit step in @earlier { step.move(from, to, edit shared) }
-  for _, edit saved in @saved { saved.move(from, to, edit shared) }
+  // A name takes far more memory than a number, so only a choice that's gone is kept by name.
+  claim if succeeds { (old self).would_lack(@gone, from, to) }
+
+  var gone = Gone(), earlier = List<Remembered>(), saved = Map<Text, Remembered>()
+  for done, step in @earlier {
+    invariant gone.size <= max_gone and @would_lack(gone, from, to)
+    invariant earlier.size == done and every at, moved in earlier {
+      moved.suits(to, gone) and moved.stands_for(@earlier[at].spelled(from, @gone), to, gone)
+    }
+
+    earlier.push(Remembered(step.spelled(from, @gone), to, edit gone))
+  }
+
+  for name, filters in @saved {
+    invariant gone.size <= max_gone and @would_lack(gone, from, to)
+    invariant every at, moved in earlier {
+      moved.suits(to, gone) and moved.stands_for(@earlier[at].spelled(from, @gone), to, gone)
+    }
+
+    invariant saved.size + _rest.size() == @saved.size
+    invariant every other: Text {
+      saved.has(other) == (@saved.has(other) and not _rest.has(other))
+        and if saved.has(other) {
+          saved[other].suits(to, gone)
+            and saved[other].stands_for(@saved[other].spelled(from, @gone), to, gone)
+        }
+    }
+
+    saved[name] = Remembered(filters.spelled(from, @gone), to, edit gone)
+  }
 
   named = from.name_each(@filters)
-  @filters = to.find_each(named)
+  self = Selection { filters: to.find_each(named), earlier, saved, gone }
   named.filter(name => not to.has(name))
 }

@@ -129,10 +129,19 @@ pub spec fn Session.continues(self, earlier: Session, dropped: [NamedChoice]) ->
     and selection.remembers(@selection, names, earlier.selection, earlier.catalog.names)
 }
 
+pub spec fn Session.is_too_large_for(self, catalog: Catalog) -> Bool {
+  @selection.is_too_large(@catalog.names, catalog.names)
+}
+
 // Takes the filters, the steps back and the saved selections to another snapshot. Returns the
 // filters that were dropped.
-pub fn Session.move_to(edit self, take catalog: Frozen<Catalog>) -> List<NamedChoice> {
-  claim identical(@catalog, old catalog) and @continues(old self, result)
+pub fn Session.move_to(edit self, take catalog: Frozen<Catalog>) -> List<NamedChoice>
+    fails Refusal {
+  claim if succeeds {
+    identical(@catalog, old catalog) and @continues(old self, result)
+  } else {
+    fails Refusal.session_too_large and identical(self, old self) and @is_too_large_for(old catalog)
+  }
 
   dropped = @selection.move(@catalog.names, catalog.names)
   @catalog = catalog

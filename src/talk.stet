@@ -155,17 +155,24 @@ fn State.carry_out(edit self, request: Request) -> Query fails Refusal {
       and identical(session.catalog, newest.catalog)
   }
 
-  // REFRESH does too, unless the session is already there, and its reply has what was dropped.
+  // REFRESH does too, unless the session is already there, and its reply has what was dropped. It's
+  // only refused if the session would remember too much, and then it changes nothing.
   claim if request is :refresh and old self is :open(held, before) {
-    succeeds
-      and result is :refreshed(dropped)
-      and last Snapshots.newest returned newest
-      and self is :open(hold, after)
-      and hold.serial == newest.serial
-      and if held.serial == newest.serial {
-        identical(self, old self) and dropped.is_empty()
+    last Snapshots.newest returned newest
+      and if fails {
+        fails Refusal.session_too_large
+          and identical(self, old self)
+          and held.serial != newest.serial
+          and before.is_too_large_for(newest.catalog)
       } else {
-        identical(after.catalog, newest.catalog) and after.continues(before, dropped)
+        result is :refreshed(dropped)
+          and self is :open(hold, after)
+          and hold.serial == newest.serial
+          and if held.serial == newest.serial {
+            identical(self, old self) and dropped.is_empty()
+          } else {
+            identical(after.catalog, newest.catalog) and after.continues(before, dropped)
+          }
       }
   }
 
@@ -210,8 +217,9 @@ fn State.refresh(edit self) -> List<NamedChoice> fails Refusal {
       snapshot = Snapshots.newest()
       if snapshot.serial == hold.serial { return [] }
 
+      dropped = session.move_to(snapshot.catalog)
       hold = Hold(snapshot.serial)
-      session.move_to(snapshot.catalog)
+      dropped
     }
     :not_open => fail Refusal.not_open
     :expired => fail Refusal.expired

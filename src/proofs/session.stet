@@ -72,9 +72,9 @@ pub fn back_is_exact_after_moves(
 
   for catalog in catalogs {
     invariant session.selection.earlier.last() is some(step)
-      and step.stands_for(shown, session.catalog.names)
+      and step.stands_for(shown, session.catalog.names, session.selection.gone)
 
-    _ = session.move_to(catalog)
+    _ = session.move_to(catalog) catch _ {}
   }
 
   session.apply(:back) catch _ {
@@ -95,12 +95,12 @@ pub fn restore_is_exact_after_moves(
   session.apply(:save(name)) catch _ { return true }
   for event in later {
     invariant session.selection.saved.get(name) is some(saved)
-      and saved.stands_for(shown, session.catalog.names)
+      and saved.stands_for(shown, session.catalog.names, session.selection.gone)
 
     match event {
       :change(:save(other) | :forget(other)) if other == name => return true
       :change(change) => session.apply(change) catch _ {}
-      :move(catalog) => _ = session.move_to(catalog)
+      :move(catalog) => _ = session.move_to(catalog) catch _ {}
     }
   }
 
