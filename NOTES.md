@@ -42,7 +42,8 @@
 - The catalog is a file that the operator replaces.
 - A snapshot's name is a hash of the file, and reloading an unchanged file makes no new snapshot. Going back to an earlier file does, under the earlier name, and `REFRESH` moves a session to it.
 - A reload runs beside the requests until half of the memory is in use, or it has been kept from running for a second. Then it starts again alone, and requests wait for each attempt. Those that waited are carried out before any snapshot expires.
+- README.md's rule for what fits is only applied at the start. A reload takes any catalog that it can load, which for most catalogs needs far more memory than serving them.
 - A snapshot that expired early stays expired, even if the reload then fails. A bad file that runs out of memory before its fault is found counts as one that doesn't fit.
-- A client may pause for a minute while it reads a reply, even if memory is short. Its reply keeps its memory meanwhile.
+- A client may pause for a minute while it reads a reply, even if memory is short. Its reply keeps its memory meanwhile, even if its session expires or a reload needs the room, since rule 15 forbids cutting it off. The reload is tried again later.
 - One address has no limit on its share of the memory.
 - A command whose arguments aren't UTF-8 gets `bad_arguments`.

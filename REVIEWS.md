@@ -1,4 +1,5 @@
 # Reviews
+The bugs in the two reviews below have since been fixed, and their questions settled.
 
 ## 2027-01-06, at bb11f9b
 I found one bug, which needs very large sessions and little spare memory. I found no wrong total, count, suggestion, page or `dropped`.
