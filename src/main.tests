@@ -32,6 +32,60 @@ fn total(connection: Str, request: Str) -> Int {
   json.parse(send(connection, request)).at("total").int()
 }
 
+const readme: Str = embed "../README.md"
+const example_shop: Str = embed "../examples/shop.json"
+
+test "README.md's example runs as it's shown" {
+  lines = readme.lines()
+  first = lines.find("    OPEN") else panic("the example begins with OPEN")
+  example = lines[first..].split_where(line => line.is_empty()).list()[0].map(line => line.trim())
+  expect example.size == 12
+  with_server(() => {
+    publish(example_shop)
+    for pair in example.chunks(2) { expect send("a", pair[0]) == pair[1] }
+  })
+}
+
+test "before OPEN, a malformed request gets bad_arguments, and any other gets not_open" {
+  with_server(() => {
+    publish(example_shop)
+    for request in ["COUNTS color size", "PAGE name 0"] {
+      expect send("a", request) == `{"error":"bad_arguments"}`
+    }
+
+    for request in ["COUNTS weight", "PAGE name 1"] {
+      expect send("a", request) == `{"error":"not_open"}`
+    }
+
+    expect not is_closed("a")
+    expect total("a", "OPEN") == 4
+  })
+}
+
+test "a catalog may have nulls, a repeated SKU and a product with no variants" {
+  with_server(() => {
+    publish("""
+      \{"price_bands": [1, 2], "products": [
+        \{"id": "a", "name": "Cap", "category": "hats", "attributes": null,
+         "variants": [\{"sku": "x", "price": 0, "color": null, "size": null, "attributes": null}]},
+        \{"id": "b", "name": "Beret", "category": "hats",
+         "variants": [\{"sku": "x", "price": 2, "color": "red"}]},
+        \{"id": "c", "name": "Scarf", "category": "scarves", "variants": []}]}
+      """)
+    expect total("a", "OPEN") == 2
+    expect panel("a", "COUNTS") == ["hats 2", "scarves 0", "red 1", "0-0 1", "1-1 0", "2+ 1"]
+    expect send("a", "PAGE price 1").ends_with(
+      `"products":[{"id":"a","name":"Cap","sku":"x","price":0},`
+        + `{"id":"b","name":"Beret","sku":"x","price":2}]}`
+    )
+    expect send("a", "ADD category scarves").ends_with(
+      `"total":0,"filters":[{"facet":"category","value":"scarves"}],`
+        + `"try_removing":[{"facet":"category","value":"scarves","total":2}]}`
+    )
+    expect send("a", "PAGE name 1") == `{"total":0,"page":1,"pages":0,"products":[]}`
+  })
+}
+
 test "a client opens the catalog before it searches, and opening it again starts over" {
   with_server(() => {
     expect send("a", "ADD color red") == `{"error":"not_open"}`
@@ -246,6 +300,19 @@ test "the server doesn't start with a bad catalog, and says what's wrong" {
     start([])
     expect since.exit_codes() == [2]
     expect since.was_logged("products[3].id")
+  })
+}
+
+test "a server that can't start exits with the code for why, and leaves another one serving" {
+  (arguments, code): (Str, Int) = each(
+    ("--listen 127.0.0.1:8091 --catalog catalog.json --keep-snapshots 0", 2),
+    ("--listen 127.0.0.1:8091 --catalog missing.json", 1),
+    ("--listen 127.0.0.1:8090 --catalog catalog.json", 1),
+  )
+  with_server(() => {
+    ended = scenarios.run_command(arguments)
+    expect ended.exit_code == code and not ended.stdout.contains("listening on")
+    expect total("a", "OPEN") == 4
   })
 }
 
@@ -481,7 +548,7 @@ fn with_outfitter(scenario: fn()) {
 }
 
 // Opens a session, adds the filters and returns the total.
-fn open_with(connection: Str, filters: [Str]) -> Int {
+fn open_with(connection: Str, filters: [Text]) -> Int {
   _ = send(connection, "OPEN")
   for filter in filters { _ = send(connection, "ADD {filter}") }
 
@@ -573,7 +640,7 @@ test "REFRESH drops the filters whose choices are gone, and names them once, in 
 
 test "REFRESH takes on the new snapshot's facets, their match and its price bands" {
   with_outfitter(() => {
-    filters: [Str] = ["material wool", "price 5000+", "feature waterproof", "feature hooded"]
+    filters: List<Text> = ["material wool", "price 5000+", "feature waterproof", "feature hooded"]
     expect open_with("a", filters) == 1
     publish(with_other_facets().replace("[5000]", "[10000]"))
     expect summary("a", "REFRESH")
@@ -662,6 +729,26 @@ test "a REFRESH that would lack over 256 choices changes nothing, until some are
       for edition in 1..=2 { publish(red_boots(edition)) }
       expect send("a", "STATUS") == `{"error":"expired"}`
     }
+  })
+}
+
+test "if the steps alone would lack over 256 choices, BACK makes room for a REFRESH" {
+  with_server(() => {
+    publish(paint_shop())
+    expect open_with("a", List.filled_by(200, n => "color c{n}")) == 200
+    _ = send("a", "CLEAR")
+    for n in 200..=257 { expect total("a", "ADD color c{n}") == n - 199 }
+
+    publish(example_shop)
+    expect send("a", "REFRESH") == `{"error":"session_too_large"}`
+    expect total("a", "BACK") == 57
+    dropped = List.filled_by(57, n => "color c{200 + n}").join(", ")
+    expect summary("a", "REFRESH") == "4 [], dropped [{dropped}]"
+    expect send("a", "BACK") == `{"error":"no_such_choice"}`
+
+    publish(paint_shop())
+    expect total("a", "REFRESH") == 300
+    expect total("a", "BACK") == 56
   })
 }
 
