@@ -1,35 +1,21 @@
-#!/usr/bin/env python3
-"""Runs the built server with too little memory for both its old snapshots and a new catalog.
+#!/usr/bin/env -S python3 -B
+"""Checks which snapshots expire when they and a new catalog don't all fit in memory.
 
-PROGRAM is the server's path, PORT is a free port, and SEED may choose other random steps.
+SEED may choose other random steps.
 """
 import os
 import random
-import sys
 
-sys.dont_write_bytecode = True
-from memory_limit import Client, read_log, running_server, wait_until
-
-EXPIRED = {"error": "expired"}
-EXPIRED_EARLY = "ran out of memory, so the oldest snapshot in use expired early"
-
-
-def open_session(total):
-    """Returns a new session, once those have this total."""
-    client = Client()
-    wait_until(lambda: client.ask("OPEN").get("total") == total, f"{total} products are served", 30)
-    return client
-
-
-def wait_for_log(text, since):
-    wait_until(lambda: text in read_log()[since:], f"the log says {text!r}")
+from helpers.catalogs import catalog_of_size
+from helpers.clients import EXPIRED, open_session
+from helpers.server import EXPIRED_EARLY, read_log, running_server, wait_for_log
 
 
 def check_silent_sessions():
-    with running_server("64M", catalog=8000) as publish:
+    with running_server(catalog_of_size(8000), memory="64M") as server:
         sessions = [open_session(8000)]
         for total in range(8001, 8013):
-            publish(total)
+            server.load(catalog_of_size(total))
             sessions.append(open_session(total))
 
             replies = [session.ask("STATUS") for session in sessions]
@@ -44,30 +30,30 @@ def check_silent_sessions():
 
 
 def check_failed_reloads():
-    with running_server("64M") as publish:
+    with running_server(catalog_of_size(10), memory="64M") as server:
         a = open_session(10)
-        publish(20)
+        server.load(catalog_of_size(20))
         b = open_session(20)
         for number in range(7):
             filtered = b.ask(f"ADD category category {number}")
         assert filtered["total"] == 20
 
         since = len(read_log())
-        publish("{")
+        server.publish("{")
         wait_for_log("--catalog", since)
         assert a.ask("STATUS")["total"] == 10
         assert b.ask("STATUS") == filtered
-        assert Client().ask("OPEN")["total"] == 20
+        open_session(20)
 
-        publish(60_000)
+        server.publish(catalog_of_size(60_000))
         wait_for_log("loading stopped", since)
         assert a.ask("STATUS") == EXPIRED
         assert b.ask("STATUS") == filtered
-        assert Client().ask("OPEN")["total"] == 20
+        open_session(20)
 
-        publish(30)
+        server.load(catalog_of_size(30))
         c = open_session(30)
-        publish(40)
+        server.load(catalog_of_size(40))
         open_session(40)
         assert c.ask("STATUS")["total"] == 30
         assert b.ask("STATUS") == filtered
@@ -88,7 +74,7 @@ def total_after_stall(client, stall):
 
 def check_random_reloads(rng, keep):
     """Whatever sessions do, a catalog that fits gets in, and only lack of memory expires any early."""
-    with running_server("64M", "--keep-snapshots", str(keep)) as publish:
+    with running_server(catalog_of_size(10), "--keep-snapshots", str(keep), memory="64M") as server:
         totals = [10]  # of each snapshot so far
         sessions = []  # each with its snapshot's position in `totals`
         oldest_usable = 0
@@ -100,25 +86,25 @@ def check_random_reloads(rng, keep):
                 for _ in range(rng.choice([0, 1, 1, 1, 2, 2])):
                     sessions.append((newest, open_session(totals[newest])))
                 if sessions and rng.random() < 0.2:
-                    sessions.pop(rng.randrange(len(sessions)))[1].stream.close()
+                    sessions.pop(rng.randrange(len(sessions)))[1].close()
                 stalls = [rng.choice(STALLS) if at >= oldest_usable else "" for at, _ in sessions]
                 for (_, client), stall in zip(sessions, stalls):
                     client.send(stall)
 
                 since = len(read_log())
                 if kind == "bad":
-                    publish(rng.choice(["{", "[]", '{"products": []}']))
+                    server.publish(rng.choice(["{", "[]", '{"products": []}']))
                     wait_for_log("--catalog: ", since)
                 elif kind == "huge":
                     # The second can't even be read.
-                    publish(rng.choice([60_000, " " * (64 << 20)]))
+                    server.publish(rng.choice([catalog_of_size(60_000), " " * (64 << 20)]))
                     wait_for_log("loading stopped", since)
                     oldest_usable = newest
                 else:
                     totals.append((11_000 if kind == "large" else 10) + len(totals))
-                    publish(totals[-1])
+                    server.load(catalog_of_size(totals[-1]))
                     oldest_usable = max(oldest_usable, len(totals) - keep)
-                open_session(totals[-1]).stream.close()
+                open_session(totals[-1]).close()
 
                 found = [(at, total_after_stall(client, stall))
                          for (at, client), stall in zip(sessions, stalls)]

@@ -1,59 +1,36 @@
-#!/usr/bin/env python3
-"""Runs the built server with more large replies under way than fit in its memory.
-
-PROGRAM is the server's path, and PORT is a free port.
-"""
+#!/usr/bin/env -S python3 -B
+"""Checks the replies when more large ones are under way than fit in memory."""
 import json
-import os
-import socket
-import subprocess
-import sys
 import time
 from concurrent.futures import ThreadPoolExecutor
 
-sys.dont_write_bytecode = True
-from memory_limit import Client, running_server
-
-PORT = int(os.environ["PORT"])
-PRODUCT_COUNT = 20_000
-CLIENT_COUNT = 80
-
-
-def write_catalog():
-    """Each product has its own color, so COUNTS has a reply of 1.3 MB."""
-    products = [
-        {"id": f"p{n}", "name": "Paint", "category": "paints", "variants": [
-            {"sku": f"p{n}", "color": f"color {n}", "price": n}]}
-        for n in range(PRODUCT_COUNT)]
-    with open("catalog.json", "w") as file:
-        json.dump({"price_bands": [], "products": products}, file)
-
-
-def ask(stream, line):
-    stream.write(line + b"\n")
-    stream.flush()
-    return stream.readline()
-
-
-def open_session():
-    with socket.create_connection(("127.0.0.1", PORT), timeout=120) as connection:
-        stream = connection.makefile("rwb")
-    assert json.loads(ask(stream, b"OPEN"))["total"] == PRODUCT_COUNT
-    return stream
+from helpers.clients import open_session
+from helpers.server import running_server
 
 
 def check_crowd():
     """Clients that ask all at once get the replies that one gets alone."""
-    streams = [open_session() for _ in range(CLIENT_COUNT)]
-    alone = {line: ask(streams[0], line) for line in [b"COUNTS", b"PAGE price 1 1000"]}
-    assert all(json.loads(reply)["total"] == PRODUCT_COUNT for reply in alone.values())
+    # Each product has its own color, so COUNTS has a reply of 1.3 MB.
+    products = [
+        {"id": f"p{n}", "name": "Paint", "category": "paints", "variants": [
+            {"sku": f"p{n}", "color": f"color {n}", "price": n}]}
+        for n in range(20_000)]
 
-    def browse(stream):
-        for line, reply in 2 * list(alone.items()):
-            assert ask(stream, line) == reply
+    def raw_reply_to(client, line):
+        client.send(line + "\n")
+        return client.raw_reply()
 
-    with ThreadPoolExecutor(CLIENT_COUNT) as pool:
-        list(pool.map(browse, streams))
+    with running_server(json.dumps({"price_bands": [], "products": products}), memory="96M"):
+        clients = [open_session(len(products)) for _ in range(80)]
+        alone = {line: raw_reply_to(clients[0], line) for line in ["COUNTS", "PAGE price 1 1000"]}
+        assert all(json.loads(reply)["total"] == len(products) for reply in alone.values())
+
+        def browse(client):
+            for line, reply in 2 * list(alone.items()):
+                assert raw_reply_to(client, line) == reply
+
+        with ThreadPoolExecutor(len(clients)) as pool:
+            list(pool.map(browse, clients))
 
 
 def ask_for_long_names(name, pause=0):
@@ -69,9 +46,8 @@ def ask_for_long_names(name, pause=0):
         assert [row["name"] for row in reply["products"]] == 1000 * [name]
         return True
 
-    with running_server("64M", catalog=json.dumps({"price_bands": [], "products": products})):
-        clients = [Client() for _ in range(30)]
-        assert all(client.ask("OPEN")["total"] == 1000 for client in clients)
+    with running_server(json.dumps({"price_bands": [], "products": products}), memory="64M"):
+        clients = [open_session(1000) for _ in range(30)]
         for client in clients:
             client.send("PAGE name 1 1000\n")
         time.sleep(pause)
@@ -90,22 +66,7 @@ def check_slow_readers():
         assert ask_for_long_names("a" * size, pause=4) >= 1
 
 
-def main():
-    write_catalog()
-    command = [os.environ["PROGRAM"], "--listen", f"127.0.0.1:{PORT}", "--catalog", "catalog.json"]
-    server = subprocess.Popen(
-        command, env={**os.environ, "STET_MEMORY": "96M"}, stdout=subprocess.PIPE)
-    try:
-        assert server.stdout.readline().startswith(b"listening"), "the server didn't start"
-        check_crowd()
-        server.terminate()
-        assert server.wait(20) == 0, "the server didn't stop cleanly"
-    finally:
-        server.kill()
-        server.wait()
-
-
 if __name__ == "__main__":
-    main()
+    check_crowd()
     check_long_names()
     check_slow_readers()

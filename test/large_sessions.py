@@ -1,15 +1,10 @@
-#!/usr/bin/env python3
-"""Runs the built server with little memory, and takes choices away from twenty large sessions.
-
-PROGRAM is the server's path, and PORT is a free port.
-"""
+#!/usr/bin/env -S python3 -B
+"""Checks REFRESH in short memory, when large sessions lose some of their choices."""
 import json
-import sys
 from concurrent.futures import ThreadPoolExecutor
 
-sys.dont_write_bytecode = True
-from busy_reload import load, new_session
-from memory_limit import running_server
+from helpers.clients import open_session
+from helpers.server import running_server
 
 
 def label(number):
@@ -23,11 +18,11 @@ def sessions_that_saved(selections):
             adds = [f"ADD {filter['facet']} {filter['value']}" for filter in filters]
             lines = ["CLEAR", *adds, f"SAVE s{k}"]
             session.send("\n".join(lines) + "\n")
-            assert all(session.stream.readline().startswith(b'{"snapshot"') for _ in lines)
+            assert all(session.raw_reply().startswith(b'{"snapshot"') for _ in lines)
         return session
 
     with ThreadPoolExecutor(4) as pool:
-        return list(pool.map(prepare, [new_session() for _ in range(20)]))
+        return list(pool.map(prepare, [open_session() for _ in range(20)]))
 
 
 def check_lost_band():
@@ -41,17 +36,17 @@ def check_lost_band():
              "variants": [{"sku": f"p{k}", "price": price}]}
             for k in range(100)]})
 
-    with running_server("64M", catalog=catalog(5000, 1)) as publish:
-        bystander = new_session()
+    with running_server(catalog(5000, 1), memory="64M") as server:
+        bystander = open_session()
         sessions = sessions_that_saved(selections)
-        load(publish, catalog(6000, 1))
+        server.load(catalog(6000, 1))
         for session in sessions:
             status = session.ask("REFRESH")
             assert (status.get("total"), status.get("dropped")) == (1, [band]), status
             assert status["filters"] == selections[99][1:]
         assert bystander.ask("REFRESH")["total"] == 100
 
-        load(publish, catalog(5000, 3))
+        server.load(catalog(5000, 3))
         choices = bystander.ask("COUNTS")["choices"]
         assert [row["count"] for row in choices if row["facet"] == "tag"] == 5000 * [1]
         for session in sessions:
@@ -68,18 +63,19 @@ def check_lost_colors():
             for n, color in enumerate(colors)]})
 
     first = catalog(map(label, range(6400)))
-    with running_server("64M", catalog=first) as publish:
+    with running_server(first, memory="64M") as server:
         sessions = sessions_that_saved(
             [[{"facet": "color", "value": label(64 * k + n)} for n in range(64)] for k in range(100)])
         opened = sessions[0].ask("STATUS")["snapshot"]
-        load(publish, catalog(["other"]))
+        server.load(catalog(["other"]))
         for session in sessions:
             assert session.ask("REFRESH") == {"error": "session_too_large"}
             status = session.ask("RESTORE s0")
             assert (status["total"], status["snapshot"]) == (64, opened)
-            assert all("error" not in session.ask(f"FORGET s{k}") for k in range(100))
+            for k in range(100):
+                session.ask_ok(f"FORGET s{k}")
             assert session.ask("REFRESH")["total"] == 1
-        load(publish, first)
+        server.load(first)
 
 
 if __name__ == "__main__":

@@ -1,18 +1,11 @@
-#!/usr/bin/env python3
-"""Runs the built server on large catalogs that have facets of their own, over real sockets.
-
-The answers are checked against a plain search of the same data. PROGRAM is the server's path, and
-PORT is a free port.
-"""
+#!/usr/bin/env -S python3 -B
+"""Checks the answers on large catalogs with facets of their own against a plain search."""
 import json
-import os
 import random
-import subprocess
-import sys
-from contextlib import contextmanager
 
-sys.dont_write_bytecode = True
-from large_catalog import BAND_STARTS, Client, PORT, make_products
+from helpers.catalogs import BAND_STARTS, random_products
+from helpers.clients import check_counts, open_session
+from helpers.server import running_server
 
 # Each facet's match, how many choices it has, and how many of those a product may have.
 TEN_FACETS = {
@@ -29,7 +22,7 @@ def ten_facet_catalog(rng):
         drawn = [f"{facet} {rng.randrange(choice_count)}" for _ in range(rng.randint(1, most))]
         return drawn[0] if most == 1 else drawn
 
-    products = make_products(rng)
+    products = random_products(rng)
     for product in products:
         product["attributes"] = {facet: values(facet) for facet in TEN_FACETS}
         for variant in product["variants"]:
@@ -72,63 +65,42 @@ def plain_search(catalog, wanted):
     return skus
 
 
-@contextmanager
-def serving(catalog):
-    with open("catalog.json", "w") as file:
-        file.write(json.dumps(catalog))
-    command = [os.environ["PROGRAM"], "--listen", f"127.0.0.1:{PORT}", "--catalog", "catalog.json"]
-    server = subprocess.Popen(command, stdout=subprocess.PIPE)
-    try:
-        assert server.stdout.readline().startswith(b"listening"), "the server didn't start"
-        yield Client()
-        server.terminate()
-        assert server.wait(20) == 0, "the server didn't stop cleanly"
-    finally:
-        server.kill()
-        server.wait()
-
-
 def check_results(client, catalog, wanted):
     skus = plain_search(catalog, wanted)
     assert 0 < client.select(wanted)["total"] == len(skus) <= 1000
-    listed = [row["sku"] for row in client.ask("PAGE price 1 1000")["products"]]
+    listed = [row["sku"] for row in client.ask_ok("PAGE price 1 1000")["products"]]
     assert sorted(listed) == sorted(skus)
-
-
-def check_counts(client, choices):
-    for choice in choices:
-        assert client.ask(f"ADD {choice['facet']} {choice['value']}")["total"] == choice["count"]
-        if not choice["selected"]:
-            client.ask("BACK")
 
 
 def check_ten_facets(rng):
     catalog = ten_facet_catalog(rng)
-    with serving(catalog) as client:
+    with running_server(json.dumps(catalog)):
+        client = open_session()
         brands = [f"brand {n}" for n in range(2000)]
-        assert [row["value"] for row in client.ask("COUNTS brand")["choices"]] == brands
+        assert [row["value"] for row in client.ask_ok("COUNTS brand")["choices"]] == brands
 
         wanted = {"feature": ["feature 1", "feature 2"], "season": ["season 0", "season 3"],
                   "brand": brands[:200]}
         check_results(client, catalog, wanted)
-        check_counts(client, rng.sample(client.ask("COUNTS")["choices"], 30))
-        check_counts(client, client.ask("COUNTS feature")["choices"])
+        check_counts(client, rng.sample(client.ask_ok("COUNTS")["choices"], 30))
+        check_counts(client, client.ask_ok("COUNTS feature")["choices"])
 
 
 def check_widest(rng):
     catalog = widest_catalog(rng, 1000)
     names = [facet["name"] for facet in catalog["facets"]]
-    with serving(catalog) as client:
-        assert client.ask("FACETS")["facets"][4:] == catalog["facets"]
+    with running_server(json.dumps(catalog)):
+        client = open_session()
+        assert client.ask_ok("FACETS")["facets"][4:] == catalog["facets"]
 
         first = catalog["products"][0]["attributes"]
         check_results(client, catalog, {name: first[name][:8] for name in names})
-        choices = client.ask("COUNTS")["choices"]
+        choices = client.ask_ok("COUNTS")["choices"]
         assert len(choices) == 2 + 32 * 51
         assert sum(choice["count"] is not None for choice in choices) == 256
 
         # No product has all 51 values of a facet, so only removing one of those can help.
-        client.ask("CLEAR")
+        client.ask_ok("CLEAR")
         values = [f"v{v}" for v in range(51)]
         others = {name: first[name][:41] for name in names[1:6]}
         status = client.select({names[0]: values, **others})

@@ -1,33 +1,29 @@
-#!/usr/bin/env python3
-"""Runs the built server with little memory, while its sessions move to each new catalog.
-
-PROGRAM is the server's path, and PORT is a free port.
-"""
+#!/usr/bin/env -S python3 -B
+"""Runs the built server with little memory, while its sessions move to each new catalog."""
 import json
-import sys
 
-sys.dont_write_bytecode = True
-from early_expiry import EXPIRED, EXPIRED_EARLY, open_session, wait_for_log
-from memory_limit import read_log, running_server
+from helpers.catalogs import catalog_of_size
+from helpers.clients import EXPIRED, open_session
+from helpers.server import EXPIRED_EARLY, read_log, running_server, wait_for_log
 
 
 def check_letting_go():
     """About six of these snapshots fit, so none expires only if the sessions let go of each."""
-    with running_server("64M", "--keep-snapshots", "1000", catalog=8000) as publish:
+    with running_server(catalog_of_size(8000), "--keep-snapshots", "1000", memory="64M") as server:
         sessions = [open_session(8000)]
         for total in range(8001, 8013):
-            publish(total)
+            server.load(catalog_of_size(total))
             sessions.append(open_session(total))
             assert all(session.ask("REFRESH").get("total") == total for session in sessions)
         assert EXPIRED_EARLY not in read_log()
 
         # A catalog that can't fit expires every snapshot but the newest, which the others move to.
-        publish(20)
+        server.load(catalog_of_size(20))
         open_session(20)
         left_behind = sessions.pop()
         assert all(session.ask("REFRESH").get("total") == 20 for session in sessions)
-        publish(60_000)
-        wait_for_log("loading stopped", 0)
+        server.publish(catalog_of_size(60_000))
+        wait_for_log("loading stopped")
         assert left_behind.ask("REFRESH") == EXPIRED
         assert all(session.ask("STATUS").get("total") == 20 for session in sessions)
 
@@ -46,22 +42,24 @@ def check_full_sessions():
     """Each is at every limit. Its steps and saved selections would take 25 MB if spelled out."""
     values = [f"{n:0500}" for n in range(256)]
     filters = [{"facet": FACET, "value": value} for value in values]
-    with running_server("16M") as publish:
-        publish(catalog_of(values))
+    with running_server(catalog_of_size(10), memory="16M") as server:
+        server.load(catalog_of(values))
         sessions = [open_session(256) for _ in range(8)]
         for session in sessions:
-            assert all("error" not in session.ask(f"ADD {FACET} {value}") for value in values)
-            assert all("error" not in session.ask(f"SAVE {n}") for n in range(100))
+            for value in values:
+                session.ask_ok(f"ADD {FACET} {value}")
+            for n in range(100):
+                session.ask_ok(f"SAVE {n}")
 
-        publish(catalog_of(["other"]))
-        open_session(1).stream.close()
+        server.load(catalog_of(["other"]))
+        open_session(1).close()
         for session in sessions:
             status = session.ask("REFRESH")
             assert (status["total"], status["filters"], status["dropped"]) == (1, [], filters)
             assert session.ask("BACK") == session.ask("RESTORE 0") == {"error": "no_such_choice"}
 
-        publish(catalog_of(["other"] + values[::-1]))
-        open_session(257).stream.close()
+        server.load(catalog_of(["other"] + values[::-1]))
+        open_session(257).close()
         for session in sessions:
             assert session.ask("REFRESH")["dropped"] == []
             for size in range(255, 155, -1):

@@ -1,17 +1,15 @@
-#!/usr/bin/env python3
-"""Draws memory limits, crowds and files, and reloads the built server while the crowd shops.
+#!/usr/bin/env -S python3 -B
+"""Draws memory limits, crowds and files, and reloads the server while the crowd shops.
 
 However short memory gets, a file that fits is soon served, and a shopper on the newest snapshot gets
-every answer. PROGRAM is the server's path, PORT is a free port, and SEED may choose other cases.
+every answer. SEED may choose other cases.
 """
 import os
 import random
-import sys
 
-sys.dont_write_bytecode = True
-from busy_reload import load, new_session, repeating
-from early_expiry import wait_for_log
-from memory_limit import catalog_of_size, read_log, running_server, wait_until
+from helpers.catalogs import catalog_of_size
+from helpers.clients import open_session, repeating
+from helpers.server import read_log, running_server, wait_for_log, wait_until
 
 REQUESTS = ["PAGE price 1", "PAGE name 2 1000", "COUNTS", "STATUS", "ADD size M", "CLEAR", "SAVE it"]
 
@@ -31,23 +29,23 @@ def check_crowd(rng):
             shopper.snapshot = reply.get("snapshot", shopper.snapshot)
 
     def look_in(_):
-        new_session().stream.close()
+        open_session().close()
 
-    with running_server(f"{megabytes}M", catalog=source) as publish:
-        shoppers, idle = [new_session() for _ in range(rng.randint(6, 10))], []
+    with running_server(source, memory=f"{megabytes}M") as server:
+        shoppers, idle = [open_session() for _ in range(rng.randint(6, 10))], []
         for shopper in shoppers:
             shopper.snapshot = None
 
         with repeating(browse, shoppers), repeating(look_in, [None]):
             for version in range(1, 7):
-                idle.append(new_session())
-                snapshot = load(publish, source + " " * version)
+                idle.append(open_session())
+                snapshot = server.load(source + " " * version)
                 wait_until(lambda: all(s.snapshot == snapshot for s in shoppers), "all have moved")
 
             # Some of these can be read, and then leave almost no memory.
             for blank_size in [rng.randrange(megabytes << 18, megabytes << 20) for _ in range(10)]:
                 since = len(read_log())
-                publish(too_large if rng.random() < 0.4 else " " * blank_size)
+                server.publish(too_large if rng.random() < 0.4 else " " * blank_size)
                 wait_for_log("reload: failed", since)
 
 

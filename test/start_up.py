@@ -1,22 +1,21 @@
-#!/usr/bin/env python3
-"""Starts the built server with too little memory for its catalog, or only just enough.
+#!/usr/bin/env -S python3 -B
+"""Checks that the server only starts with a memory limit that it can serve its catalog in.
 
-PROGRAM is the server's path, PORT is a free port, and SEED may choose other sizes.
+SEED may choose other sizes.
 """
 import json
 import os
 import random
-import sys
 
-sys.dont_write_bytecode = True
-from busy_reload import check_first_page, large_catalog
-from memory_limit import Client, DidNotStart, running_server
+from helpers.catalogs import check_patterned_page, patterned_catalog
+from helpers.clients import Client
+from helpers.server import DidNotStart, running_server
 
 
 def starts(megabytes, source, check):
     """Returns whether the server listens. If it does, it has to pass the check."""
     try:
-        with running_server(f"{megabytes}M", catalog=source):
+        with running_server(source, memory=f"{megabytes}M"):
             check(Client())
     except DidNotStart as refusal:
         code, log = refusal.args
@@ -29,9 +28,9 @@ def check_large_catalog():
     def check(client):
         assert client.ask("OPEN").get("total") == 100_000
         assert len(client.ask("COUNTS")["choices"]) == 2307
-        check_first_page(client)
+        check_patterned_page(client)
 
-    source = large_catalog()
+    source = patterned_catalog()
     assert not starts(128, source, check)
     for megabytes in [180, 200]:
         starts(megabytes, source, check)
