@@ -1,4 +1,4 @@
-// These tests pretend to run out of memory. test/early_expiry.py really does.
+// These tests pretend to run out of memory. test/reload_expires_early.py really does.
 import ./samples { shop }
 
 with turns.Line = turns.new_line()

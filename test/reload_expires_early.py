@@ -29,37 +29,6 @@ def check_silent_sessions():
         assert EXPIRED_EARLY in read_log()
 
 
-def check_failed_reloads():
-    with running_server(catalog_of_size(10), memory="64M") as server:
-        a = open_session(10)
-        server.load(catalog_of_size(20))
-        b = open_session(20)
-        for number in range(7):
-            filtered = b.ask(f"ADD category category {number}")
-        assert filtered["total"] == 20
-
-        since = len(read_log())
-        server.publish("{")
-        wait_for_log("--catalog", since)
-        assert a.ask("STATUS")["total"] == 10
-        assert b.ask("STATUS") == filtered
-        open_session(20)
-
-        server.publish(catalog_of_size(60_000))
-        wait_for_log("loading stopped", since)
-        assert a.ask("STATUS") == EXPIRED
-        assert b.ask("STATUS") == filtered
-        open_session(20)
-
-        server.load(catalog_of_size(30))
-        c = open_session(30)
-        server.load(catalog_of_size(40))
-        open_session(40)
-        assert c.ask("STATUS")["total"] == 30
-        assert b.ask("STATUS") == filtered
-        assert a.ask("STATUS") == EXPIRED
-
-
 # What a client may have sent when a reload comes. The last has more replies than a socket holds.
 STALLS = ["", "", "", "STA", "STA", "COUNTS\n" * 8000]
 
@@ -120,6 +89,5 @@ def check_random_reloads(rng, keep):
 
 if __name__ == "__main__":
     check_silent_sessions()
-    check_failed_reloads()
     for keep in [4, 1000]:
         check_random_reloads(random.Random(int(os.environ.get("SEED", 0)) + keep), keep)

@@ -3,6 +3,7 @@
 import json
 from concurrent.futures import ThreadPoolExecutor
 
+from helpers.catalogs import catalog_of_size
 from helpers.clients import open_session
 from helpers.server import running_server
 
@@ -78,6 +79,46 @@ def check_lost_colors():
         server.load(first)
 
 
+def check_full_sessions():
+    """Each is at every limit. Its steps and saved selections would take 25 MB if spelled out."""
+    facet = "f" * 32
+    values = [label(n) for n in range(256)]
+    filters = [{"facet": facet, "value": value} for value in values]
+
+    def catalog(offered):
+        return json.dumps({"price_bands": [], "facets": [{"name": facet}], "products": [
+            {"id": f"p{n}", "name": "Kit", "category": "kits", "attributes": {facet: value},
+             "variants": [{"sku": f"p{n}", "price": n}]}
+            for n, value in enumerate(offered)]})
+
+    with running_server(catalog_of_size(10), memory="16M") as server:
+        server.load(catalog(values))
+        sessions = [open_session(256) for _ in range(8)]
+        for session in sessions:
+            for value in values:
+                session.ask_ok(f"ADD {facet} {value}")
+            for n in range(100):
+                session.ask_ok(f"SAVE {n}")
+
+        server.load(catalog(["other"]))
+        open_session(1).close()
+        for session in sessions:
+            status = session.ask("REFRESH")
+            assert (status["total"], status["filters"], status["dropped"]) == (1, [], filters)
+            assert session.ask("BACK") == session.ask("RESTORE 0") == {"error": "no_such_choice"}
+
+        server.load(catalog(["other"] + values[::-1]))
+        open_session(257).close()
+        for session in sessions:
+            assert session.ask("REFRESH")["dropped"] == []
+            for size in range(255, 155, -1):
+                status = session.ask("BACK")
+                assert (status["total"], status["filters"]) == (size, filters[:size])
+            assert session.ask("BACK") == {"error": "no_earlier_step"}
+            assert session.ask("RESTORE 99")["filters"] == filters
+
+
 if __name__ == "__main__":
     check_lost_band()
     check_lost_colors()
+    check_full_sessions()

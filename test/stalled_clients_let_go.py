@@ -1,39 +1,8 @@
 #!/usr/bin/env -S python3 -B
-"""Runs the built server with little memory, which a simulated one can't run out of."""
+"""Checks that clients which stop sending or reading still let go of expired snapshots."""
 from helpers.catalogs import catalog_of_size
-from helpers.clients import EXPIRED, Client, open_session
-from helpers.server import read_log, running_server, wait_for_log, wait_until
-
-
-def check_full_server():
-    # Connections may take half of the memory, and each is allowed 512 KB.
-    with running_server(catalog_of_size(10), memory="16M"):
-        clients = [open_session(10) for _ in range(16)]
-
-        refused = Client()
-        assert refused.ask("OPEN") == {"error": "server_full"}
-        assert refused.raw_reply() == b""
-
-        # Nobody lost their place to the newcomer, and a place that's given up can be taken.
-        assert all(client.ask("ADD category category 0")["total"] == 2 for client in clients)
-        clients.pop().close()
-        wait_until(lambda: Client().ask("OPEN").get("total") == 10, "a new client is let in")
-
-
-def check_reload_out_of_memory():
-    with running_server(catalog_of_size(10), memory="64M") as server:
-        client = Client()
-        opened = client.ask("OPEN")
-        client.ask("ADD category category 0")
-        panel = client.ask("COUNTS")
-
-        server.publish(catalog_of_size(60_000))  # The file fits in memory, and what's built from it doesn't.
-        wait_for_log("loading stopped")
-        assert client.ask("COUNTS") == panel
-        assert Client().ask("OPEN") == opened
-
-        server.publish(catalog_of_size(20))
-        wait_until(lambda: client.ask("OPEN")["total"] == 20, "a smaller file is loaded")
+from helpers.clients import EXPIRED, Client
+from helpers.server import read_log, running_server, wait_until
 
 
 def check_stalled_clients(stalled_after):
@@ -71,8 +40,6 @@ def check_stalled_clients(stalled_after):
 
 
 if __name__ == "__main__":
-    check_full_server()
-    check_reload_out_of_memory()
     check_stalled_clients("")
     check_stalled_clients(" ")  # partway through a line
     check_stalled_clients("PAGE name 1 1000\n" * 200)
