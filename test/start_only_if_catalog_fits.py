@@ -6,32 +6,42 @@ SEED may choose other sizes.
 import json
 import os
 import random
+import re
 
 from helpers.catalogs import check_patterned_page, patterned_catalog
 from helpers.clients import Client
 from helpers.server import DidNotStart, running_server
 
 
-def starts(megabytes, source, check):
-    """Returns whether the server listens. If it does, it has to pass the check."""
+def limit_lacked(megabytes, source, check):
+    """Returns the limit that the server asks for, or None if it listens and passes the check."""
     try:
         with running_server(source, memory=f"{megabytes}M"):
             check(Client())
     except DidNotStart as refusal:
         code, log = refusal.args
-        assert code == 2 and "doesn't fit" in log and "STET_MEMORY" in log, refusal
-        return False
-    return True
+        named = re.search(r"doesn't fit.*STET_MEMORY of at least (\d+)M", log)
+        assert code == 2 and named, refusal
+        return int(named[1])
+    return None
+
+
+def starts(megabytes, source, check):
+    return limit_lacked(megabytes, source, check) is None
 
 
 def check_large_catalog():
     def check(client):
         assert client.ask("OPEN").get("total") == 100_000
-        assert len(client.ask("COUNTS")["choices"]) == 2307
+        counts = client.ask("COUNTS")
+        assert (counts["total"], len(counts["choices"])) == (100_000, 2307)
         check_patterned_page(client)
 
     source = patterned_catalog()
-    assert not starts(128, source, check)
+    needed = limit_lacked(128, source, check)
+    assert needed in range(215, 236), needed  # README.md says about 225M.
+    assert starts(needed, source, check)
+
     for megabytes in [180, 200]:
         starts(megabytes, source, check)
     assert starts(256, source, check)
