@@ -7,6 +7,7 @@ import cli
 import net
 import tasks
 import server/listener
+import ./loading
 import ./snapshots { KeepCount, Shelf, Snapshots }
 import ./talk
 import ./turns
@@ -25,7 +26,7 @@ fn main() {
   options = cli.read<Options>("catalog")
   address = options.listen
   file = options.catalog.path()
-  with Snapshots = Shelf(snapshots.load(file), options.keep_snapshots),
+  with Snapshots = Shelf(loading.load_first(file), options.keep_snapshots),
       turns.Line = turns.new_line() {
     has_listened = listener.serve(
       address.host,
@@ -34,7 +35,7 @@ fn main() {
       port => Console.line("listening on {address.line_with_port(port)}"),
       connection => talk.handle_connection(edit connection),
       talk.send_goodbye,
-      background: () => snapshots.follow(file),
+      background: () => loading.follow(file),
     )
     if not has_listened { tasks.quit(1) }
   }

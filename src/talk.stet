@@ -7,6 +7,7 @@ import ./names { NamedChoice }
 import ./protocol { Query, Request }
 import ./refusal { Refusal }
 import ./session { Session }
+import ./short_memory
 import ./snapshots { Hold, Snapshots }
 import ./turns
 
@@ -93,7 +94,7 @@ fn respond(edit connection: listener.Connection, edit client: Client, line: [u8]
   needed = client.state.session().memory_to_answer(query)
   watching_expiry(
     edit client,
-    () => snapshots.despite_reloads(() => connection.reserve_memory(needed)),
+    () => short_memory.despite_reloads(() => connection.reserve_memory(needed)),
   )
   build_reply(client.state.session(), query)
 }

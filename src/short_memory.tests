@@ -1,9 +1,13 @@
 // These tests pretend to run out of memory. test/reload_expires_early.py really does.
+import ./catalog { Catalog }
 import ./samples { shop }
+import ./snapshots { expiry, Hold, Shelf }
 
 with turns.Line = turns.new_line()
 
-fn new_shelf() -> Shelf { Shelf(parse(shop), 8) }
+fn loaded_shop() -> Frozen<Catalog> { Frozen.of(catalog.parse(shop)) }
+
+fn new_shelf() -> Shelf { Shelf(loaded_shop(), 8) }
 
 fn stopped(reason: tasks.StopReason) -> tasks.StopReport {
   tasks.StopReport {
@@ -44,7 +48,7 @@ test "a reload expires just the snapshots in its way, however slowly their sessi
   serials: List<Size> = [3, 0, 5, 2, 0]
   (room, expired) = each((4, 0), (3, 1), (2, 2), (1, 3), (0, 3))
   with Snapshots = new_shelf(), FakeMemory = Memory { serials } {
-    for _ in 0..5 { Snapshots.publish(parse(shop)) }
+    for _ in 0..5 { Snapshots.publish(loaded_shop()) }
 
     (_, has_loaded) = simulate(
       only: [],
@@ -71,7 +75,7 @@ test "a reload expires just the snapshots in its way, however slowly their sessi
 
 test "a reload that's stopped for any other reason expires nothing" with Snapshots = new_shelf() {
   hold = Hold(0)
-  Snapshots.publish(parse(shop))
+  Snapshots.publish(loaded_shop())
   reason = each(tasks.StopReason.all.filter(other => other is not :memory))
   expect making_room<Bool>(() => fail stopped(reason)) fails settings.Invalid { .. }
   expect not Snapshots.has_expired(hold.serial)
@@ -81,7 +85,7 @@ test "a reload that's stopped for any other reason expires nothing" with Snapsho
 test "a request that waits for a reload is carried out before any snapshot expires"
     with Snapshots = new_shelf() {
   hold = Hold(0)
-  Snapshots.publish(parse(shop))
+  Snapshots.publish(loaded_shop())
   does_fit = each(false, true)
   (_, had_expired) = simulate(
     only: [],
@@ -94,7 +98,7 @@ test "a request that waits for a reload is carried out before any snapshot expir
           return
         }
 
-        for _ in 0..8 { Snapshots.publish(parse(shop)) }
+        for _ in 0..8 { Snapshots.publish(loaded_shop()) }
       }),
       () => {
         _ = tasks.sleep(5s)
@@ -107,8 +111,7 @@ test "a request that waits for a reload is carried out before any snapshot expir
   expect not had_expired and Snapshots.has_expired(hold.serial)
 }
 
-test "a wait for memory isn't refused because of a reload, but may be once that has ended"
-    with Snapshots = new_shelf() {
+test "a wait for memory isn't refused because of a reload, but may be once that has ended" {
   has_room_after = each(false, true)
   (has_reserved, _) = simulate(
     only: [],
@@ -116,7 +119,7 @@ test "a wait for memory isn't refused because of a reload, but may be once that 
       () => {
         despite_reloads(() => {
           _ = tasks.sleep(30s)
-          if Snapshots.is_reloading() or not has_room_after { fail listener.EndReason.full }
+          if Reloads.is_under_way() or not has_room_after { fail listener.EndReason.full }
         }) catch :full {
           return false
         }
