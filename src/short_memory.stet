@@ -1,10 +1,21 @@
-// What the server does when memory is short.
+// All that the server does when memory is short. Requests and reloads share one limit.
+// - It only starts if the first catalog leaves room to serve it.
+// - A reload runs beside the requests until it's crowded, and then starts again alone. Each time
+//   that it runs out of memory alone, the oldest snapshot in use expires, and it's tried again.
+// - A request waits while other work is alone, and then for the memory that its reply needs. If
+//   building the reply runs out of memory all the same, that's tried again alone.
+// - If a request can't get its memory even so, it fails with `:full`, which ends its connection
+//   with `server_full`.
+import cores
 import io
 import runtime
 import settings
 import tasks { CancelReason, StopReport }
 import server/listener
 import ./memory_needs { MemoryNeeds }
+import ./protocol { Query }
+import ./refusal { Refusal }
+import ./session { Session }
 import ./snapshots { Snapshots }
 import ./turns
 
@@ -93,7 +104,69 @@ fn making_room<T: Owned>(
   }
 }
 
-// ## Waiting for a reload to end
+// ## Serving
+
+// The listener admits connections until this much for each comes to half of the memory limit. It's
+// an allowance and not a cap. A session at every limit just fits, until some of its choices go
+// missing, and then it takes more. README.md has the measurements.
+pub const memory_per_connection = 512 << 10
+
+// When memory is short, the listener resets a client that pauses during any larger write.
+const max_piece_size = 64 << 10
+
+// Even a small request could run out of memory while a reload has all of it.
+pub fn wait_to_begin_request() {
+  turns.wait_in_line() catch _ { fail listener.EndReason.aborted }
+}
+
+// Waits until there's this much memory for a reply, and reserves it.
+pub fn reserve(edit connection: listener.Connection, bytes: Int) {
+  despite_reloads(() => connection.reserve_memory(bytes))
+}
+
+// Runs a wait for memory. If that gives up while a reload has the memory, it's run again afterward.
+fn despite_reloads(wait: fn() fails listener.EndReason) {
+  loop {
+    return wait() catch :full {
+      if Reloads.is_under_way() and reload_ended.wait_until(() => not Reloads.is_under_way()) {
+        continue
+      }
+
+      fail listener.EndReason.full
+    }
+  }
+}
+
+// The reply is Frozen so that it doesn't count as the connection's own memory. When memory is
+// short, the runtime stops any task that holds much.
+pub fn build_reply(session: Session, query: Query) -> Frozen<Text> {
+  // A search of a large catalog takes long enough to hold up the other connections.
+  reply = with_room(() => cores.compute(() => Frozen.of(session.answer(query) + "\n"))) catch e {
+    match e {
+      Refusal(refusal) => fail refusal
+      StopReport { reason: :memory, .. } => fail listener.EndReason.full
+      StopReport(_) | CancelReason(_) => none
+    }
+  }
+
+  reply else fail listener.EndReason.aborted
+}
+
+// Runs the work in isolation, so that running out of memory stops only that, and then it's tried
+// again alone. So others' work can delay it, but can't keep it from fitting.
+fn with_room<R: Copy + Owned, E: Copy>(
+  work: concurrent fn() -> R fails E | CancelReason | StopReport,
+) -> R fails E | CancelReason | StopReport {
+  turns.beside_others(() => tasks.isolated(work)) catch StopReport { reason: :memory, .. } {
+    turns.alone(() => tasks.isolated(work))
+  }
+}
+
+pub fn send_in_pieces(edit connection: listener.Connection, line: Str) {
+  for piece in line.bytes.chunks(max_piece_size) { connection.send(piece) }
+}
+
+// ## Whether a reload is under way
 
 type ReloadFlag { is_set: Bool = false }
 
@@ -117,17 +190,4 @@ unique type Reloading {} cleanup Reloads.end()
 fn Reloading.new() -> Reloading {
   Reloads.begin()
   Reloading {}
-}
-
-// Runs a wait for memory. If that gives up while a reload has the memory, it's run again afterward.
-pub fn despite_reloads(wait: fn() fails listener.EndReason) {
-  loop {
-    return wait() catch :full {
-      if Reloads.is_under_way() and reload_ended.wait_until(() => not Reloads.is_under_way()) {
-        continue
-      }
-
-      fail listener.EndReason.full
-    }
-  }
 }

@@ -1,4 +1,5 @@
 // These tests pretend to run out of memory. test/reload_expires_early.py really does.
+import sim
 import ./catalog { Catalog }
 import ./samples { shop }
 import ./snapshots { expiry, Hold, Shelf }
@@ -134,4 +135,24 @@ test "a wait for memory isn't refused because of a reload, but may be once that 
   )
 
   expect has_reserved == has_room_after
+}
+
+test "work that runs out of memory beside other work is tried again alone, and only once" {
+  does_fit_alone = each(false, true)
+  sim.allow_panics(2)
+  other_work_ends = Clock.monotonic() + 5m
+  (has_fit, _) = tasks.all(
+    () => {
+      _ = tasks.sleep(1m)
+      with_room(() => {
+        if Clock.monotonic() < other_work_ends or not does_fit_alone { out_of_memory() }
+        true
+      }) catch StopReport { reason: :memory, .. } {
+        false
+      }
+    },
+    () => turns.beside_others(() => { _ = tasks.sleep(5m) }),
+  )
+
+  expect has_fit == does_fit_alone
 }

@@ -1,5 +1,4 @@
 // Handles one connection: it reads each line, runs it, and sends the reply.
-import cores
 import net
 import tasks
 import server/listener
@@ -9,19 +8,15 @@ import ./refusal { Refusal }
 import ./session { Session }
 import ./short_memory
 import ./snapshots { Hold, Snapshots }
-import ./turns
 
 const max_line_size = 1024  // This leaves room for a command with the longest label.
-
-// When memory is short, the listener resets a client that pauses during any larger write.
-const max_piece_size = 64 << 10
 
 pub const options: listener.Options = listener.Options {
   idle_timeout: 30m,
   request_read_timeout: 30s,
   shutdown_timeout: 4s,
   files_per_connection: 0,
-  memory_per_connection: 512 << 10,  // enough for a full history and every saved selection
+  memory_per_connection: short_memory.memory_per_connection,
 }
 
 type State = not_open | open(hold: Hold, session: Session) | expired
@@ -63,11 +58,7 @@ pub fn handle_connection(edit connection: listener.Connection) {
     received =
       connection.read_line_or(max_line_size, snapshots.expiry, () => is_outdated(client.state))
 
-    // Even a small request could run out of memory while a reload has all of it.
-    if received is not none {
-      turns.wait_in_line() catch _ { fail listener.EndReason.aborted }
-    }
-
+    if received is not none { short_memory.wait_to_begin_request() }
     if is_outdated(client.state) { client.state = :expired }
     line = received else continue
 
@@ -92,34 +83,14 @@ fn respond(edit connection: listener.Connection, edit client: Client, line: [u8]
 
   query = client.state.carry_out(protocol.parse(line))
   needed = client.state.session().memory_to_answer(query)
-  watching_expiry(
-    edit client,
-    () => short_memory.despite_reloads(() => connection.reserve_memory(needed)),
-  )
-  build_reply(client.state.session(), query)
-}
-
-// The reply is Frozen so that it doesn't count as the connection's own memory. When memory is
-// short, the runtime stops any task that holds much.
-fn build_reply(session: Session, query: Query) -> Frozen<Text> {
-  // A search of a large catalog takes long enough to hold up the other connections.
-  reply = turns.with_room(
-    () => cores.compute(() => Frozen.of(session.answer(query) + "\n"))
-  ) catch e {
-    match e {
-      Refusal(refusal) => fail refusal
-      tasks.StopReport { reason: :memory, .. } => fail listener.EndReason.full
-      tasks.StopReport(_) | tasks.CancelReason(_) => none
-    }
-  }
-
-  reply else fail listener.EndReason.aborted
+  watching_expiry(edit client, () => short_memory.reserve(edit connection, needed))
+  short_memory.build_reply(client.state.session(), query)
 }
 
 // By itself, `send` holds a reply back if more requests have arrived, however long those take.
 fn send_now(edit connection: listener.Connection, edit client: Client, line: Str) {
   watching_expiry(edit client, () => {
-    for piece in line.bytes.chunks(max_piece_size) { connection.send(piece) }
+    short_memory.send_in_pieces(edit connection, line)
     connection.flush()
   })
 }

@@ -1,7 +1,7 @@
-// Requests and reloads share one memory limit. They work side by side, but work that lacks the room
-// for that can have a turn alone. Turns begin in the order that they're asked for.
+// Lets requests and reloads work side by side, or have a turn alone. Turns begin in the order that
+// they're asked for. short_memory.stet decides who needs to be alone.
 import semaphore
-import tasks { CancelReason, StopReport }
+import tasks { CancelReason }
 
 // Whoever works alone stays at the head of the line, and the others only pass through it.
 pub shared port Line = semaphore.Semaphore
@@ -49,14 +49,4 @@ pub fn alone<R: Any, E>(work: fn() -> R fails E | CancelReason) -> R fails E | C
     if not emptied.wait_until(() => Working.is_empty()) { fail CancelReason.shutdown }
     work()
   })
-}
-
-// Runs the work in isolation, so that running out of memory stops only that, and then it's tried
-// again alone. So others' work can delay it, but can't keep it from fitting.
-pub fn with_room<R: Copy + Owned, E: Copy>(
-  work: concurrent fn() -> R fails E | CancelReason | StopReport,
-) -> R fails E | CancelReason | StopReport {
-  beside_others(() => tasks.isolated(work)) catch StopReport { reason: :memory, .. } {
-    alone(() => tasks.isolated(work))
-  }
 }

@@ -59,23 +59,3 @@ test "work that's stopped gives up its turn" {
 
   expect alone(() => true)
 }
-
-test "work that runs out of memory beside other work is tried again alone, and only once"
-    with Jobs = Diary {} {
-  does_fit_alone = each(false, true)
-  sim.allow_panics(2)
-  (has_fit, _) = tasks.all(
-    () => {
-      _ = tasks.sleep(1m)
-      with_room(() => {
-        if not Jobs.diary().running.is_empty() or not does_fit_alone { out_of_memory() }
-        true
-      }) catch StopReport { reason: :memory, .. } {
-        false
-      }
-    },
-    () => beside_others(() => work([Job { is_alone: false, arrives: 0, takes: 5 }], 0)),
-  )
-
-  expect has_fit == does_fit_alone
-}
