@@ -2,12 +2,12 @@
 import net
 import tasks
 import server/listener
-import ./names { NamedChoice }
-import ./protocol { Query, Request }
+import ./lifecycle { State }
+import ./protocol
 import ./refusal { Refusal }
 import ./session { Session }
 import ./short_memory
-import ./snapshots { Hold, Snapshots }
+import ./snapshots { Snapshots }
 
 const max_line_size = 1024  // This leaves room for a command with the longest label.
 
@@ -18,8 +18,6 @@ pub const options: listener.Options = listener.Options {
   files_per_connection: 0,
   memory_per_connection: short_memory.memory_per_connection,
 }
-
-type State = not_open | open(hold: Hold, session: Session) | expired
 
 // One connection's state. It's shared only with the task that `watching_expiry` starts.
 shared type Client { state: State = :not_open }
@@ -56,10 +54,10 @@ pub fn handle_connection(edit connection: listener.Connection) {
 
     // Even a silent client lets go of its snapshot as soon as that expires.
     received =
-      connection.read_line_or(max_line_size, snapshots.expiry, () => is_outdated(client.state))
+      connection.read_line_or(max_line_size, snapshots.expiry, () => client.state.is_outdated())
 
     if received is not none { short_memory.wait_to_begin_request() }
-    if is_outdated(client.state) { client.state = :expired }
+    if client.state.is_outdated() { client.state = :expired }
     line = received else continue
 
     reply = respond(edit connection, edit client, line) catch Refusal(refusal) {
@@ -95,114 +93,16 @@ fn send_now(edit connection: listener.Connection, edit client: Client, line: Str
   })
 }
 
-fn is_outdated(state: State) -> Bool {
-  state is :open(hold, _) and Snapshots.has_expired(hold.serial)
-}
-
 // Runs a wait that the client can drag out. If its snapshot expires meanwhile, the session lets go
 // of that at once, and the wait goes on.
 fn watching_expiry(edit client: Client, wait: fn() fails listener.EndReason) {
-  :open(hold, _) = client.state else return wait()
-  serial = hold.serial
+  :open(opened) = client.state else return wait()
+  serial = opened.hold.serial
   with Expiry = edit client {
     tasks.cancel_when(wait, () => {
       if snapshots.expiry.wait_until(() => Snapshots.has_expired(serial)) { Expiry.expire() }
       _ = tasks.sleep(forever)  // Ending first would cancel the wait.
     })
-  }
-}
-
-// Returns the query whose answer is the reply.
-fn State.carry_out(edit self, request: Request) -> Query fails Refusal {
-  claim never panics
-
-  // OPEN keeps nothing of the session before it, even on the same snapshot.
-  claim if request is :open { succeeds and self is :open(_, session) and session.is_new() }
-
-  // It takes the newest catalog together with the serial by which that one will expire.
-  claim if request is :open {
-    last Snapshots.newest returned newest
-      and self is :open(hold, session)
-      and hold.serial == newest.serial
-      and identical(session.catalog, newest.catalog)
-  }
-
-  // REFRESH does too, unless the session is already there, and its reply has what was dropped. It's
-  // only refused if the session would remember too much, and then it changes nothing.
-  claim if request is :refresh and old self is :open(held, before) {
-    last Snapshots.newest returned newest
-      and if fails {
-        fails Refusal.session_too_large
-          and identical(self, old self)
-          and held.serial != newest.serial
-          and before.is_too_large_for(newest.catalog)
-      } else {
-        result is :refreshed(dropped)
-          and self is :open(hold, after)
-          and hold.serial == newest.serial
-          and if held.serial == newest.serial {
-            identical(self, old self) and dropped.is_empty()
-          } else {
-            identical(after.catalog, newest.catalog) and after.continues(before, dropped)
-          }
-      }
-  }
-
-  claim if request is :query(query) { succeeds and result == query }
-  claim if request is :open | :change(_) and succeeds { result is :status }
-
-  // No other request moves a session to another snapshot, or revives one that has expired.
-  claim if request is :change(change)
-      and old self is :open(hold, before)
-      and before.allows(change) {
-    succeeds
-      and self is :open(kept, after)
-      and identical(kept, hold)
-      and identical(after.catalog, before.catalog)
-      and after.follows(before, change)
-  } else {
-    request is :open
-      or (request is :refresh and old self is :open(_, _))
-      or identical(self, old self)
-  }
-
-  match request {
-    :open => {
-      snapshot = Snapshots.newest()
-      self = :open(Hold(snapshot.serial), Session(snapshot.catalog))
-      :status
-    }
-    :refresh => :refreshed(@refresh())
-    :change(change) => {
-      @session().apply(change)
-      :status
-    }
-    :query(query) => query
-  }
-}
-
-// Moves to the newest snapshot, and returns the filters that were dropped.
-fn State.refresh(edit self) -> List<NamedChoice> fails Refusal {
-  match edit self {
-    :open(hold, session) => {
-      // An earlier file that's published again has the same name, but expires later.
-      snapshot = Snapshots.newest()
-      if snapshot.serial == hold.serial { return [] }
-
-      dropped = session.move_to(snapshot.catalog)
-      hold = Hold(snapshot.serial)
-      dropped
-    }
-    :not_open => fail Refusal.not_open
-    :expired => fail Refusal.expired
-  }
-}
-
-fn State.session(edit self) -> edit Session fails Refusal {
-  match edit self {
-    :open(_, session) => session
-    :not_open => fail Refusal.not_open
-    :expired => fail Refusal.expired
   }
 }
 
