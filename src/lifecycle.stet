@@ -1,7 +1,7 @@
 // The life of one connection's session. OPEN begins it, REFRESH moves it to the newest snapshot,
 // and it ends when its snapshot expires. Nothing here waits, or knows of sockets.
 import ./names { NamedChoice }
-import ./protocol { Query, Request }
+import ./protocol { Reply, Request }
 import ./refusal { Refusal }
 import ./session { Session }
 import ./snapshots { Hold, Snapshots }
@@ -16,8 +16,7 @@ pub fn State.is_outdated(self) -> Bool {
   self is :open(opened) and Snapshots.has_expired(opened.hold.serial)
 }
 
-// Returns the query whose answer is the reply.
-pub fn State.carry_out(edit self, request: Request) -> Query fails Refusal {
+pub fn State.carry_out(edit self, request: Request) -> Reply fails Refusal {
   claim never panics
 
   // OPEN keeps nothing of the session before it, even on the same snapshot.
@@ -43,7 +42,7 @@ pub fn State.carry_out(edit self, request: Request) -> Query fails Refusal {
           and before.hold.serial != newest.serial
           and before.session.is_too_large_for(newest.catalog)
       } else {
-        result is :refreshed(dropped)
+        result is :to_refresh(dropped)
           and self is :open(after)
           and after.hold.serial == newest.serial
           and if before.hold.serial == newest.serial {
@@ -55,8 +54,8 @@ pub fn State.carry_out(edit self, request: Request) -> Query fails Refusal {
       }
   }
 
-  claim if request is :query(query) { succeeds and result == query }
-  claim if request is :open | :change(_) and succeeds { result is :status }
+  claim if request is :query(query) { succeeds and result == :to_query(query) }
+  claim if request is :open | :change(_) and succeeds { result is :to_query(:status) }
 
   // No other request moves a session to another snapshot, or revives one that has expired.
   claim if request is :change(change)
@@ -75,14 +74,14 @@ pub fn State.carry_out(edit self, request: Request) -> Query fails Refusal {
     :open => {
       snapshot = Snapshots.newest()
       self = :open(Opened { hold: Hold(snapshot.serial), session: Session(snapshot.catalog) })
-      :status
+      :to_query(:status)
     }
-    :refresh => :refreshed(@opened().refresh())
+    :refresh => :to_refresh(@opened().refresh())
     :change(change) => {
       @session().apply(change)
-      :status
+      :to_query(:status)
     }
-    :query(query) => query
+    :query(query) => :to_query(query)
   }
 }
 

@@ -22,12 +22,7 @@ pub type Change =
   | forget(SavedName)
 
 // Only the session's snapshot can tell whether a facet's name is right.
-pub type Query =
-  | status
-  | refreshed(dropped: List<NamedChoice>)  // No line asks for this. It's how REFRESH is answered.
-  | facets
-  | counts(facet: Text?)
-  | page(PageRequest)
+pub type Query = status | facets | counts(facet: Text?) | page(PageRequest)
 
 pub data PageRequest { order: Order, number: PageNumber, size: PageSize }
 
@@ -103,6 +98,10 @@ fn split_word(text: Str) -> (Str, Str) {
 }
 
 // ## Replies
+
+// The reply that a request is owed, once it has been carried out. OPEN and each change are owed the
+// reply to STATUS.
+pub type Reply = to_query(Query) | to_refresh(dropped: List<NamedChoice>)
 
 pub data Suggestion { facet: Text, value: Text, total: Int }
 

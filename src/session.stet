@@ -12,7 +12,7 @@ import ./names { NamedChoice }
 import ./pages { Order }
 import ./products { Choice, Facet, Hit, Product }
 import ./protocol {
-  Change, ChoiceCount, Counts, Facets, Listing, Page, PageRequest, Query, Status, Suggestion,
+  Change, ChoiceCount, Counts, Facets, Listing, Page, PageRequest, Reply, Status, Suggestion,
 }
 import ./refusal { Refusal }
 import ./selection { changes_only_saved, is_step, max_filters, max_saved, SavedName, Selection }
@@ -150,35 +150,36 @@ pub fn Session.move_to(edit self, take catalog: Frozen<Catalog>) -> List<NamedCh
 
 // ## Replies
 
-pub fn Session.memory_to_answer(self, query: Query) -> Int fails Refusal {
-  match query {
-    :status => memory_needs.for_status(@selection.filters, @catalog.names)
-    :refreshed(dropped) => memory_needs.for_refresh(@selection.filters, dropped, @catalog.names)
-    :facets => memory_needs.for_facets(@catalog.names.facets)
-    :counts(facet) => @catalog.memory_needs.for_counts(@facets_to_count(facet))
-    :page(request) => @catalog.memory_needs.for_page(request.size)
+pub fn Session.memory_to_answer(self, reply: Reply) -> Int fails Refusal {
+  match reply {
+    :to_query(:status) => memory_needs.for_status(@selection.filters, @catalog.names)
+    :to_refresh(dropped) => memory_needs.for_refresh(@selection.filters, dropped, @catalog.names)
+    :to_query(:facets) => memory_needs.for_facets(@catalog.names.facets)
+    :to_query(:counts(facet)) => @catalog.memory_needs.for_counts(@facets_to_count(facet))
+    :to_query(:page(request)) => @catalog.memory_needs.for_page(request.size)
   }
 }
 
 // Returns the reply's JSON.
-pub fn Session.answer(self, query: Query) -> Text fails Refusal {
-  claim fails == (query is :counts(some(name)) and @catalog.names.find_facet(name) is none)
+pub fn Session.answer(self, reply: Reply) -> Text fails Refusal {
+  claim fails
+    == (reply is :to_query(:counts(some(name))) and @catalog.names.find_facet(name) is none)
   claim if succeeds {
-    match query {
-      :status => json.spells(result, @status())
-      :refreshed(dropped) => json.spells(result, Status { ..@status(), dropped })
-      :facets => json.spells(result, @facets())
-      :counts(facet) => json.spells(result, @counts(@facets_to_count(facet)))
-      :page(request) => json.spells(result, @page(request))
+    match reply {
+      :to_query(:status) => json.spells(result, @status())
+      :to_refresh(dropped) => json.spells(result, Status { ..@status(), dropped })
+      :to_query(:facets) => json.spells(result, @facets())
+      :to_query(:counts(facet)) => json.spells(result, @counts(@facets_to_count(facet)))
+      :to_query(:page(request)) => json.spells(result, @page(request))
     }
   }
 
-  match query {
-    :status => json.encode(@status())
-    :refreshed(dropped) => json.encode(Status { ..@status(), dropped })
-    :facets => json.encode(@facets())
-    :counts(facet) => json.encode(@counts(@facets_to_count(facet)))
-    :page(request) => json.encode(@page(request))
+  match reply {
+    :to_query(:status) => json.encode(@status())
+    :to_refresh(dropped) => json.encode(Status { ..@status(), dropped })
+    :to_query(:facets) => json.encode(@facets())
+    :to_query(:counts(facet)) => json.encode(@counts(@facets_to_count(facet)))
+    :to_query(:page(request)) => json.encode(@page(request))
   }
 }
 

@@ -8,10 +8,10 @@ fn open_shop() -> Session { Session(Frozen.of(catalog.parse(shop))) }
 fn Session.send(edit self, line: Str) -> Text {
   match protocol.parse(line) {
     :open | :refresh => panic("there's no newest snapshot here")
-    :query(query) => @answer(query)
+    :query(query) => @answer(:to_query(query))
     :change(change) => {
       @apply(change)
-      @answer(:status)
+      @answer(:to_query(:status))
     }
   }
 }
@@ -141,13 +141,14 @@ test "the memory that's reserved for a reply would hold it twice over" (sizes: [
 
   line = each("STATUS", "FACETS", "COUNTS", "COUNTS color", "PAGE name 1 1", "PAGE name 1 1000")
   :query(query) = protocol.parse(line) else panic("each of those is a query")
-  expect session.memory_to_answer(query) >= 2 * session.answer(query).size
+  reply = Reply.to_query(query)
+  expect session.memory_to_answer(reply) >= 2 * session.answer(reply).size
 }
 
 test "the memory that's reserved for a page allows for a name that JSON has to escape" {
   session = open_products([(`\u0001`.repeat(2000), "hats", `"price": 1`)])
-  query = Query.page(PageRequest { order: :name, number: 1, size: 1000 })
-  expect session.memory_to_answer(query) >= 2 * session.answer(query).size
+  reply = Reply.to_query(:page(PageRequest { order: :name, number: 1, size: 1000 }))
+  expect session.memory_to_answer(reply) >= 2 * session.answer(reply).size
 }
 
 type Repeats = Int where 1 <= it <= 120
@@ -169,14 +170,14 @@ test "the memory that's reserved would hold the rows three times, whatever their
     """)))
   for line in ["ADD color {color}", each("STATUS", "ADD price 9+")] { _ = session.send(line) }
 
-  for query in [
-    Query.status,
-    :refreshed([NamedChoice { facet: "size", value: color }]),
-    :counts("color"),
-    :page(PageRequest { order: :name, number: 1, size: 1 }),
+  for reply in [
+    Reply.to_query(:status),
+    :to_refresh([NamedChoice { facet: "size", value: color }]),
+    :to_query(:counts("color")),
+    :to_query(:page(PageRequest { order: :name, number: 1, size: 1 })),
   ] {
-    rows_size = session.answer(query).size - 100  // That's about what comes around the rows.
-    expect session.memory_to_answer(query) >= 3 * rows_size
+    rows_size = session.answer(reply).size - 100  // That's about what comes around the rows.
+    expect session.memory_to_answer(reply) >= 3 * rows_size
   }
 }
 
@@ -334,7 +335,8 @@ test "the memory that's reserved for a reply allows for the longest name of a fa
 
   line = each("STATUS", "FACETS", "COUNTS", "COUNTS {facet}")
   :query(query) = protocol.parse(line) else panic("each of those is a query")
-  expect session.memory_to_answer(query) >= 2 * session.answer(query).size
+  reply = Reply.to_query(query)
+  expect session.memory_to_answer(reply) >= 2 * session.answer(reply).size
 }
 
 test "a facet with no choices is still listed, and has no counts" {
@@ -443,9 +445,9 @@ test "the memory that's reserved for the reply to REFRESH allows for the filters
   var session = Session(Frozen.of(catalog.parse(outfitter.replace("Acme", brand))))
   for line in ["ADD brand {brand}", each("STATUS", "ADD color red")] { _ = session.send(line) }
 
-  query = Query.refreshed(session.move_to(Frozen.of(catalog.parse(outfitter))))
-  expect session.answer(query).contains(brand)
-  expect session.memory_to_answer(query) >= 2 * session.answer(query).size
+  reply = Reply.to_refresh(session.move_to(Frozen.of(catalog.parse(outfitter))))
+  expect session.answer(reply).contains(brand)
+  expect session.memory_to_answer(reply) >= 2 * session.answer(reply).size
 }
 
 // Each move lacks about as many choices as a session may remember, sometimes with earlier losses.
@@ -478,7 +480,7 @@ test "a session that loses many choices gets the plain server's replies" (seed: 
     expected = moved.reply(:refresh)
     if not expected.contains("error") { plain = moved }
     newest = Frozen.of(catalog.parse(source))
-    reply = session.answer(:refreshed(session.move_to(newest))) catch refusal {
+    reply = session.answer(:to_refresh(session.move_to(newest))) catch refusal {
       plain_server.refusal(refusal.name)
     }
 

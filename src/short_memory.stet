@@ -13,7 +13,7 @@ import settings
 import tasks { CancelReason, StopReport }
 import server/listener
 import ./memory_needs { MemoryNeeds }
-import ./protocol { Query }
+import ./protocol { Reply }
 import ./refusal { Refusal }
 import ./session { Session }
 import ./snapshots { Snapshots }
@@ -139,9 +139,9 @@ fn despite_reloads(wait: fn() fails listener.EndReason) {
 
 // The reply is Frozen so that it doesn't count as the connection's own memory. When memory is
 // short, the runtime stops any task that holds much.
-pub fn build_reply(session: Session, query: Query) -> Frozen<Text> {
+pub fn build_reply(session: Session, reply: Reply) -> Frozen<Text> {
   // A search of a large catalog takes long enough to hold up the other connections.
-  reply = with_room(() => cores.compute(() => Frozen.of(session.answer(query) + "\n"))) catch e {
+  built = with_room(() => cores.compute(() => Frozen.of(session.answer(reply) + "\n"))) catch e {
     match e {
       Refusal(refusal) => fail refusal
       StopReport { reason: :memory, .. } => fail listener.EndReason.full
@@ -149,7 +149,7 @@ pub fn build_reply(session: Session, query: Query) -> Frozen<Text> {
     }
   }
 
-  reply else fail listener.EndReason.aborted
+  built else fail listener.EndReason.aborted
 }
 
 // Runs the work in isolation, so that running out of memory stops only that, and then it's tried

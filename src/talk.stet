@@ -79,10 +79,10 @@ fn respond(edit connection: listener.Connection, edit client: Client, line: [u8]
     fails Refusal.blank_line and identical(client.state, old client.state)
   }
 
-  query = client.state.carry_out(protocol.parse(line))
-  needed = client.state.session().memory_to_answer(query)
+  reply = client.state.carry_out(protocol.parse(line))
+  needed = client.state.session().memory_to_answer(reply)
   watching_expiry(edit client, () => short_memory.reserve(edit connection, needed))
-  short_memory.build_reply(client.state.session(), query)
+  short_memory.build_reply(client.state.session(), reply)
 }
 
 // By itself, `send` holds a reply back if more requests have arrived, however long those take.
