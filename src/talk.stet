@@ -4,7 +4,7 @@ import tasks
 import server/listener
 import ./lifecycle { State }
 import ./protocol
-import ./refusal { Refusal }
+import ./refusal { Goodbye, Refusal }
 import ./session { Session }
 import ./short_memory
 import ./snapshots { Snapshots }
@@ -110,9 +110,11 @@ pub fn send_goodbye(socket: net.Conn, reason: listener.EndReason) {
   // Lack of memory never ends a connection in silence.
   claim if reason is :full | :stopped(:memory) { Net.write called }
 
-  match reason {
-    :full | :stopped(:memory) => _ = Net.write(socket, protocol.error_line("server_full"))
-    :too_long => _ = Net.write(socket, protocol.error_line("line_too_long"))
-    :draining | :idle | :stopped(_) | :closed | :aborted => {}
+  goodbye: Goodbye = match reason {
+    :full | :stopped(:memory) => :server_full
+    :too_long => :line_too_long
+    :draining | :idle | :stopped(_) | :closed | :aborted => return
   }
+
+  _ = Net.write(socket, protocol.error_line(goodbye.name))
 }
