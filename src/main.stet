@@ -19,7 +19,7 @@ data Options is cli.Cli {
 }
 
 // The exit code is 2 for a bad option or catalog, and 1 for any other failure.
-fn main() {
+pub fn main() {
   // SIGHUP ends the process until it's first asked for, and loading takes a while.
   _ = Reload.wait(-1)  // This returns at once.
 

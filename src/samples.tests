@@ -1,4 +1,6 @@
-// A small shop for the tests. Its tee comes in red and in large, but not in both at once.
+// The catalogs that the tests use.
+
+// A small shop. Its tee comes in red and in large, but not in both at once.
 pub const shop = """
   \{"price_bands": [2000, 5000], "products": [
     \{"id": "tee", "name": "Tee", "category": "tops", "variants": [
@@ -37,3 +39,37 @@ pub const outfitter = """
      "variants":[\{"sku":"tee-m","color":"blue","size":"M","price":1500}]},
     \{"id":"mug","name":"Mug","category":"home","variants":[\{"sku":"mug","price":800}]}]}
   """
+
+pub const example_shop: Str = embed "../examples/shop.json"
+
+// The shop with a red boot, at a price that makes each edition of the file different.
+pub fn red_boots(edition: Int) -> Text {
+  shop.replace("black", "red").replace("9000", "{9000 + edition}")
+}
+
+// The outfitter with no materials, and with `any` as the match for features.
+pub fn with_other_facets() -> Text {
+  outfitter
+    .replace(`{"name":"material","match":"any"},`, "")
+    .replace(`"material":"nylon",`, "")
+    .replace(`"material":["wool","nylon"],`, "")
+    .replace(`,"material":["cotton","wool","cotton"]`, "")
+    .replace(`"match":"all"`, `"match":"any"`)
+}
+
+pub fn mug_at(price: Int) -> Text { outfitter.replace(`"price":800}`, `"price":` + "{price}}") }
+
+pub fn without_the_tee() -> Text {
+  (before, tee_and_mug) = outfitter.cut_text(`{"id":"tee"`)
+  (_, mug) = (tee_and_mug else panic("it has a tee")).cut_text(`1500}]},`)
+  before + (mug else panic("it has a mug"))
+}
+
+// Each of its 300 products has its own color.
+pub fn paint_shop() -> Text {
+  products = List.filled_by(300, n => """
+    \{"id": "p{n}", "name": "Paint", "category": "c",
+     "variants": [\{"sku": "p{n}", "color": "c{n}", "price": 1}]}
+    """)
+  `{"price_bands": [], "products": [` + products.join(",") + "]}"
+}
