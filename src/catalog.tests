@@ -4,9 +4,10 @@ fn names_in(catalog: Catalog, facet: Facet) -> List<Text> {
   catalog.names.choices_of(facet).map(choice => copy catalog.names.name_of(choice))
 }
 
-// Returns the path of what's wrong with the shop's file, once `before` is replaced by `after`.
-fn fault_after(before: Str, after: Str) -> Text? {
-  _ = parse(shop.replace(before, after)) catch e { return e.path }
+// Returns what's wrong with the file, once `before` is replaced by `after`.
+fn fault_after(source: Str, before: Str, after: Str) -> json.Error? {
+  expect source.contains(before)
+  _ = parse(source.replace(before, after)) catch e { return e }
   none
 }
 
@@ -35,21 +36,23 @@ test "a catalog may be empty" {
 }
 
 test "a bad file is refused, with the place of the fault" {
-  expect fault_after(`"id": "mug"`, `"id": "tee"`) == "products[3].id"
-  expect fault_after("800", "-1") == "products[3].variants[0].price"
-  expect fault_after("800", "8.5") == "products[3].variants[0].price"
-  expect fault_after(`"color": "black"`, `"colour": "black"`) == "products[2].variants[0].colour"
-  expect fault_after("2000, 5000", each("5000, 2000", "2000, 2000", "0, 2000")) == "price_bands"
+  expect fault_after(shop, `"id": "mug"`, `"id": "tee"`)?.path == "products[3].id"
+  expect fault_after(shop, "800", "-1")?.path == "products[3].variants[0].price"
+  expect fault_after(shop, "800", "8.5")?.path == "products[3].variants[0].price"
+  expect fault_after(shop, `"color": "black"`, `"colour": "black"`)?.path
+    == "products[2].variants[0].colour"
+  expect fault_after(shop, "2000, 5000", each("5000, 2000", "2000, 2000", "0, 2000"))?.path
+    == "price_bands"
 }
 
 test "a name that a client couldn't send is refused" {
   name = each("", " home", "home ", `ho\nme`, "x".repeat(501))
-  expect fault_after("home", name) == "products[3].category"
+  expect fault_after(shop, "home", name)?.path == "products[3].category"
 }
 
 test "a name may hold any ASCII character but a control character" {
   code = each(0..128)
-  is_refused = fault_after("home", `ho\u` + code.hex(4) + "me") is not none
+  is_refused = fault_after(shop, "home", `ho\u` + code.hex(4) + "me") is not none
   expect is_refused == (code < 32 or code == 127)
 }
 
@@ -60,11 +63,9 @@ test "the version changes with the contents" {
 
 // ## The shop's own facets
 
-// Returns what the log says of the outfitter's file, once `before` is replaced by `after`.
+// Returns the outfitter's fault as the log shows it.
 fn complaint_after(before: Str, after: Str) -> Text? {
-  expect outfitter.contains(before)
-  _ = parse(outfitter.replace(before, after)) catch e { return "{e}" }
-  none
+  fault_after(outfitter, before, after).map(fault => "{fault}")
 }
 
 fn with_more_facets(added: [Text]) -> Text? {

@@ -1,4 +1,7 @@
 // The catalogs that the tests use.
+import ./catalog { Catalog }
+
+pub fn loaded(source: Str) -> Frozen<Catalog> { Frozen.of(catalog.parse(source)) }
 
 // A small shop. Its tee comes in red and in large, but not in both at once.
 pub const shop = """
@@ -72,4 +75,13 @@ pub fn paint_shop() -> Text {
      "variants": [\{"sku": "p{n}", "color": "c{n}", "price": 1}]}
     """)
   `{"price_bands": [], "products": [` + products.join(",") + "]}"
+}
+
+// A shop that has a product for each name and category, with that one variant.
+pub fn shop_with(products: [(Str, Str, Str)]) -> Text {
+  entries = products.map(((name, category, variant)) => """
+    \{"id": "{name}", "name": "{name}", "category": "{category}",
+     "variants": [\{"sku": "{name}", {variant}}]}
+    """)
+  `{"price_bands": [10], "products": [` + entries.join(",") + "]}"
 }

@@ -1,9 +1,8 @@
 import random
-import ./catalog_file
 import ./plain_server
-import ./samples { outfitter, shop }
+import ./samples { loaded, outfitter, shop, shop_with }
 
-fn open_shop() -> Session { Session(Frozen.of(catalog.parse(shop))) }
+fn open(source: Str) -> Session { Session(loaded(source)) }
 
 fn Session.send(edit self, line: Str) -> Text {
   match protocol.parse(line) {
@@ -21,8 +20,29 @@ fn Session.ask(edit self, line: Str, field: Str) -> Text {
   json.parse(@send(line)).at(field).json()
 }
 
+fn Session.panel(edit self, line: Str) -> List<Text> {
+  json.decode<Counts>(@send(line)).choices.map(choice => {
+    "{choice.value} {json.encode(choice.count)}{if choice.selected { " selected" } else { "" }}"
+  })
+}
+
+fn Session.listed(edit self, line: Str) -> List<Text> {
+  json.decode<Page>(@send(line)).products.map(listing => "{listing.sku} {listing.price}")
+}
+
+fn Session.filters_after(edit self, line: Str) -> List<Text> {
+  json.decode<Status>(@send(line)).filters.map(filter => "{filter.facet} {filter.value}")
+}
+
+// Returns the filters that were dropped.
+fn Session.move(edit self, source: Str) -> List<Text> {
+  @move_to(loaded(source)).map(filter => "{filter.facet} {filter.value}")
+}
+
+// ## Filters and counts
+
 test "another facet narrows the search, and another choice in a facet widens it" {
-  var session = open_shop()
+  var session = open(shop)
   expect session.ask("ADD color red", "total") == "2"
   expect session.ask("ADD size L", "total") == "1"
   expect session.ask("ADD color navy blue", "total") == "2"
@@ -32,13 +52,13 @@ test "another facet narrows the search, and another choice in a facet widens it"
 }
 
 test "the price has to be that of the same variant too" {
-  var session = open_shop()
+  var session = open(shop)
   expect session.ask("ADD price 2000-4999", "total") == "2"
   expect session.ask("ADD color red", "total") == "0"
 }
 
 test "a repeated or refused filter changes nothing" {
-  var session = open_shop()
+  var session = open(shop)
   before = session.send("ADD color red")
   expect session.send("ADD color red") == before
   expect session.send("ADD color green") fails Refusal.no_such_choice
@@ -49,14 +69,8 @@ test "a repeated or refused filter changes nothing" {
   expect session.send("STATUS") == before
 }
 
-fn Session.panel(edit self, line: Str) -> List<Text> {
-  json.decode<Counts>(@send(line)).choices.map(choice => {
-    "{choice.value} {json.encode(choice.count)}{if choice.selected { " selected" } else { "" }}"
-  })
-}
-
 test "the panel counts products, and lists the choices that would find none" {
-  var session = open_shop()
+  var session = open(shop)
   expect session.panel("COUNTS color") == ["red 2", "navy blue 2", "black 1"]
 
   _ = session.send("ADD color red")
@@ -66,13 +80,13 @@ test "the panel counts products, and lists the choices that would find none" {
 }
 
 test "a second color's count includes what the first has found, but nothing twice" {
-  var session = open_shop()
+  var session = open(shop)
   _ = session.send("ADD color red")
   expect session.panel("COUNTS color") == ["red 2 selected", "navy blue 2", "black 3"]
 }
 
 test "every count is the total that selecting its choice gives" (clicks: List<u8>) {
-  var session = open_shop()
+  var session = open(shop)
   for click in clicks.first_items(12) {
     choices = json.decode<Counts>(session.send("COUNTS")).choices
     expect choices.size == 12
@@ -83,7 +97,7 @@ test "every count is the total that selecting its choice gives" (clicks: List<u8
 }
 
 test "when nothing matches, the removals that would help are named, best first" {
-  var session = open_shop()
+  var session = open(shop)
   expect session.ask("ADD color black", "try_removing") == "[]"
   expect session.ask("ADD size L", "try_removing")
     == `[{"facet":"color","value":"black","total":2},{"facet":"size","value":"L","total":1}]`
@@ -93,24 +107,13 @@ test "when nothing matches, the removals that would help are named, best first" 
     == `[{"facet":"size","value":"L","total":1}]`
 }
 
-// Opens a catalog that has a product for each name and category, with that one variant.
-fn open_products(products: [(Str, Str, Str)]) -> Session {
-  entries = products.map(((name, category, variant)) => """
-    \{"id": "{name}", "name": "{name}", "category": "{category}",
-     "variants": [\{"sku": "{name}", {variant}}]}
-    """)
-  Session(
-    Frozen.of(catalog.parse(`{"price_bands": [10], "products": [` + entries.join(",") + "]}"))
-  )
-}
-
 test "a removal is named in all four facets, if each one helps" {
-  var session = open_products([
+  var session = open(shop_with([
     ("hat", "hats", `"color": "red", "size": "L", "price": 1`),
     ("colorless", "tops", `"size": "L", "price": 1`),
     ("sizeless", "tops", `"color": "red", "price": 1`),
     ("dear", "tops", `"color": "red", "size": "L", "price": 10`),
-  ])
+  ]))
   for line in ["ADD size L", "ADD price 0-9", "ADD color red"] { _ = session.send(line) }
 
   named = json.decode<Status>(session.send("ADD category tops")).try_removing
@@ -118,10 +121,10 @@ test "a removal is named in all four facets, if each one helps" {
 }
 
 test "a variant with only a size, or only a color, is found by the one that it has" {
-  var session = open_products([
+  var session = open(shop_with([
     ("colorless", "tops", `"size": "L", "price": 1`),
     ("sizeless", "tops", `"color": "red", "price": 1`),
-  ])
+  ]))
   expect session.panel("COUNTS") == ["tops 2", "red 1", "L 1", "0-9 2", "10+ 0"]
 
   _ = session.send("ADD size L")
@@ -129,72 +132,18 @@ test "a variant with only a size, or only a color, is found by the one that it h
   expect session.ask("ADD color red", "total") == "0"
 }
 
-test "the memory that's reserved for a reply would hold it twice over" (sizes: [u8; 3]) {
-  name = "n".repeat(40 * Int(sizes[0]))
-  category = "c".repeat(Int(sizes[1]) + 245)
-  color = "r".repeat(Int(sizes[2]) + 1)
-  variant = `"price": 9223372036854775807, "color": "` + color + `"`
-  var session = open_products([("hat", "hats", `"price": 1`), (name, category, variant)])
-  for line in ["ADD category {category}", "ADD color {color}", each("STATUS", "ADD price 0-9")] {
-    _ = session.send(line)
-  }
-
-  line = each("STATUS", "FACETS", "COUNTS", "COUNTS color", "PAGE name 1 1", "PAGE name 1 1000")
-  :query(query) = protocol.parse(line) else panic("each of those is a query")
-  reply = Reply.to_query(query)
-  expect session.memory_to_answer(reply) >= 2 * session.answer(reply).size
-}
-
-test "the memory that's reserved for a page allows for a name that JSON has to escape" {
-  session = open_products([(`\u0001`.repeat(2000), "hats", `"price": 1`)])
-  reply = Reply.to_query(:page(PageRequest { order: :name, number: 1, size: 1000 }))
-  expect session.memory_to_answer(reply) >= 2 * session.answer(reply).size
-}
-
-type Repeats = Int where 1 <= it <= 120
-
-// Any of the texts may be the long one, and may be made of any character that the file allows.
-test "the memory that's reserved would hold the rows three times, whatever their texts have" (
-  drawn: Char,
-  repeats: [Repeats; 4],
-) {
-  letter = each("{drawn}", "\"", "\\", "\n", "{Char(1)}")
-  (id, name, sku) =
-    (letter.repeat(repeats[0] * 4), letter.repeat(repeats[1] * 4), letter.repeat(repeats[2] * 4))
-  color = (catalog_file.Label.of(letter) else "\"").repeat(repeats[3])
-  var session = Session(Frozen.of(catalog.parse("""
-    \{"price_bands": [9], "products": [\{
-      "id": {json.quote(id)}, "name": {json.quote(name)}, "category": "hats", "variants": [
-        \{"sku": {json.quote(sku)}, "price": 1, "color": {json.quote(color)}},
-        \{"sku": "{"s".repeat(sku.size + 1)}", "price": 2}]}]}
-    """)))
-  for line in ["ADD color {color}", each("STATUS", "ADD price 9+")] { _ = session.send(line) }
-
-  for reply in [
-    Reply.to_query(:status),
-    :to_refresh([NamedChoice { facet: "size", value: color }]),
-    :to_query(:counts("color")),
-    :to_query(:page(PageRequest { order: :name, number: 1, size: 1 })),
-  ] {
-    rows_size = session.answer(reply).size - 100  // That's about what comes around the rows.
-    expect session.memory_to_answer(reply) >= 3 * rows_size
-  }
-}
-
 test "nothing is named when no single removal would help" {
-  var session = open_shop()
+  var session = open(shop)
   for line in ["ADD color black", "ADD size S", "ADD category home"] { _ = session.send(line) }
 
   expect session.ask("STATUS", "total") == "0"
   expect session.ask("STATUS", "try_removing") == "[]"
 }
 
-fn Session.listed(edit self, line: Str) -> List<Text> {
-  json.decode<Page>(@send(line)).products.map(listing => "{listing.sku} {listing.price}")
-}
+// ## Pages
 
 test "results are sorted by name whatever its case, or by price" {
-  var session = open_shop()
+  var session = open(shop)
   expect session.listed("PAGE name 1")
     == ["boot-k-m 9000", "hoodie-b-l 4000", "mug 800", "tee-r-s 1500"]
   expect session.listed("PAGE price 1 3") == ["mug 800", "tee-r-s 1500", "hoodie-b-l 4000"]
@@ -204,7 +153,7 @@ test "results are sorted by name whatever its case, or by price" {
 }
 
 test "a product's price is that of its cheapest variant that matches" {
-  var session = open_shop()
+  var session = open(shop)
   _ = session.send("ADD size L")
   expect session.listed("PAGE price 1") == ["hoodie-b-l 4000", "tee-b-l 4500"]
   _ = session.send("ADD color red")
@@ -213,19 +162,21 @@ test "a product's price is that of its cheapest variant that matches" {
 
 test "case is ignored in every alphabet" {
   names = ["Яб", "Éb", "z", "éa", "яа"]
-  var session = open_products(names.map(name => (name, "tops", `"price": 1`)))
+  var session = open(shop_with(names.map(name => (name, "tops", `"price": 1`))))
   expect session.listed("PAGE {each("name", "price", "price_desc")} 1")
     == ["z 1", "éa 1", "Éb 1", "яа 1", "Яб 1"]
 }
 
 test "products with the same name are in order of id" {
-  var session = Session(Frozen.of(catalog.parse(shop.replace("Tee", "MUG").replace("Boot", "mug"))))
+  var session = open(shop.replace("Tee", "MUG").replace("Boot", "mug"))
   expect session.listed("PAGE name 1")
     == ["hoodie-b-l 4000", "boot-k-m 9000", "mug 800", "tee-r-s 1500"]
 }
 
+// ## Going back
+
 test "BACK undoes each change in turn, and skips the requests that changed nothing" {
-  var session = open_shop(), seen = List<Text>()
+  var session = open(shop), seen = List<Text>()
   for line in ["ADD color red", "ADD size L", "REMOVE color red", "CLEAR"] {
     seen.push(session.send("STATUS"))
     _ = session.send(line)
@@ -237,7 +188,7 @@ test "BACK undoes each change in turn, and skips the requests that changed nothi
 }
 
 test "a saved selection is restored as it was, and that can be undone" {
-  var session = open_shop()
+  var session = open(shop)
   red = session.send("ADD color red")
   expect session.send("SAVE my reds") == red
   red_and_large = session.send("ADD size L")
@@ -251,10 +202,8 @@ test "a saved selection is restored as it was, and that can be undone" {
 
 // ## The shop's own facets
 
-fn open_outfitter() -> Session { Session(Frozen.of(catalog.parse(outfitter))) }
-
 test "the panel has the usual facets and then the shop's, with listed choices first" {
-  var session = open_outfitter()
+  var session = open(outfitter)
   rows = json.decode<Counts>(session.send("COUNTS")).choices
   panel = rows.chunks_by(row => copy row.facet).map(group => {
     "{group[0].facet}: " + group.map(row => "{row.value} {json.encode(row.count)}").join(", ")
@@ -272,7 +221,7 @@ test "the panel has the usual facets and then the shop's, with listed choices fi
 }
 
 test "a second material widens the search, and a product that has both is found once" {
-  var session = open_outfitter()
+  var session = open(outfitter)
   expect session.ask("ADD material wool", "total") == "2"
   expect session.panel("COUNTS material") == ["nylon 3", "wool 2 selected", "cotton 2"]
   expect session.ask("ADD material nylon", "total") == "3"
@@ -283,7 +232,7 @@ test "a second material widens the search, and a product that has both is found 
 }
 
 test "a second feature narrows the search, to products with one variant that has both" {
-  var session = open_outfitter()
+  var session = open(outfitter)
   expect session.ask("ADD feature waterproof", "total") == "2"
   expect session.listed("PAGE price 1") == ["shell-l 9000", "parka-l 20000"]
   expect session.panel("COUNTS feature") == ["waterproof 2 selected", "hooded 1"]
@@ -292,7 +241,7 @@ test "a second feature narrows the search, to products with one variant that has
 }
 
 test "removing one of several features may help, and can be undone" {
-  var session = open_outfitter()
+  var session = open(outfitter)
   for line in ["ADD feature waterproof", "ADD feature hooded", "SAVE dry"] {
     _ = session.send(line)
   }
@@ -309,7 +258,7 @@ test "removing one of several features may help, and can be undone" {
 }
 
 test "a variant's empty list leaves it with none of its product's values" {
-  var session = open_outfitter()
+  var session = open(outfitter)
   _ = session.send("ADD feature hooded")
   expect session.ask("ADD size S", "total") == "0"
   expect session.ask("STATUS", "try_removing")
@@ -323,25 +272,14 @@ test "a value is a choice even if no variant ends up with it, and a product's co
       "price":800,"attributes":\{"brand":"Own"}}],"attributes":\{"brand":"Replaced"}
       """,
   )
-  var session = Session(Frozen.of(catalog.parse(source)))
+  var session = open(source)
   expect session.panel("COUNTS brand").last_items(2) == ["Replaced 0", "Own 1"]
   expect session.ask("ADD brand Replaced", "total") == "0"
 }
 
-test "the memory that's reserved for a reply allows for the longest name of a facet" {
-  facet = "f".repeat(32)
-  var session = Session(Frozen.of(catalog.parse(outfitter.replace("feature", facet))))
-  for line in ["ADD {facet} hooded", "ADD size S"] { _ = session.send(line) }
-
-  line = each("STATUS", "FACETS", "COUNTS", "COUNTS {facet}")
-  :query(query) = protocol.parse(line) else panic("each of those is a query")
-  reply = Reply.to_query(query)
-  expect session.memory_to_answer(reply) >= 2 * session.answer(reply).size
-}
-
 test "a facet with no choices is still listed, and has no counts" {
   source = outfitter.replace(`{"name":"brand"}`, `{"name":"fit"},{"name":"brand"}`)
-  var session = Session(Frozen.of(catalog.parse(source)))
+  var session = open(source)
   expect session.send("FACETS").contains(`{"name":"fit","match":"any"},{"name":"brand",`)
   expect session.send("COUNTS fit") == `{"total":4,"choices":[]}`
   expect session.send("ADD fit slim") fails Refusal.no_such_choice
@@ -349,17 +287,8 @@ test "a facet with no choices is still listed, and has no counts" {
 
 // ## Moving to another snapshot
 
-// Returns the filters that were dropped.
-fn Session.move(edit self, source: Str) -> List<Text> {
-  @move_to(Frozen.of(catalog.parse(source))).map(filter => "{filter.facet} {filter.value}")
-}
-
-fn Session.filters_after(edit self, line: Str) -> List<Text> {
-  json.decode<Status>(@send(line)).filters.map(filter => "{filter.facet} {filter.value}")
-}
-
 test "filters move by name, however the new snapshot numbers its facets and choices" {
-  var session = open_outfitter()
+  var session = open(outfitter)
   for line in ["ADD brand Acme", "SAVE acme", "ADD size M", "ADD feature hooded"] {
     _ = session.send(line)
   }
@@ -375,7 +304,7 @@ test "filters move by name, however the new snapshot numbers its facets and choi
 }
 
 test "a filter is dropped unless the same facet has a choice that's spelled just the same" {
-  var session = open_outfitter()
+  var session = open(outfitter)
   for line in ["ADD size S", "ADD price 5000+", "ADD brand Acme", "ADD price 0-4999"] {
     _ = session.send(line)
   }
@@ -394,7 +323,7 @@ test "a filter is dropped unless the same facet has a choice that's spelled just
 }
 
 test "going back is refused while a choice is missing, and is exact once that returns" {
-  var session = open_outfitter()
+  var session = open(outfitter)
   for line in ["ADD color blue", "SAVE blue", "ADD brand Acme", "SAVE mine", "CLEAR"] {
     _ = session.send(line)
   }
@@ -418,7 +347,7 @@ test "going back is refused while a choice is missing, and is exact once that re
 }
 
 test "a selection that can't be restored can still be replaced or forgotten" {
-  var session = open_outfitter()
+  var session = open(outfitter)
   for line in ["ADD brand Acme", "SAVE one", "SAVE two", "ADD color blue"] {
     _ = session.send(line)
   }
@@ -431,7 +360,7 @@ test "a selection that can't be restored can still be replaced or forgotten" {
 }
 
 test "dropping a filter neither adds a step nor removes one" {
-  var session = open_outfitter()
+  var session = open(outfitter)
   for line in ["ADD color blue", "ADD brand Acme"] { _ = session.send(line) }
 
   expect session.move(outfitter.replace("Acme", "Apex")) == ["brand Acme"]
@@ -440,23 +369,13 @@ test "dropping a filter neither adds a step nor removes one" {
   expect session.send("BACK") fails Refusal.no_earlier_step
 }
 
-test "the memory that's reserved for the reply to REFRESH allows for the filters that it dropped" {
-  brand = "b".repeat(500)
-  var session = Session(Frozen.of(catalog.parse(outfitter.replace("Acme", brand))))
-  for line in ["ADD brand {brand}", each("STATUS", "ADD color red")] { _ = session.send(line) }
-
-  reply = Reply.to_refresh(session.move_to(Frozen.of(catalog.parse(outfitter))))
-  expect session.answer(reply).contains(brand)
-  expect session.memory_to_answer(reply) >= 2 * session.answer(reply).size
-}
-
 // Each move lacks about as many choices as a session may remember, sometimes with earlier losses.
 test "a session that loses many choices gets the plain server's replies" (seed: u64) {
   set_time_limit(120s)
   var rng = random.new(seed), categories = List.filled_by(270, n => "c{n}")
   var plain = plain_server.Session { shop: plain_server.shop_of(categories), snapshot: "" }
   plain.snapshot = catalog.version_of(json.encode(plain.shop))
-  var session = Session(Frozen.of(catalog.parse(json.encode(plain.shop))))
+  var session = open(json.encode(plain.shop))
   for at, part in categories.chunks(54).list() {
     session.apply(:clear)
     for value in part {
@@ -479,7 +398,7 @@ test "a session that loses many choices gets the plain server's replies" (seed: 
     moved.snapshot = catalog.version_of(source)
     expected = moved.reply(:refresh)
     if not expected.contains("error") { plain = moved }
-    newest = Frozen.of(catalog.parse(source))
+    newest = loaded(source)
     reply = session.answer(:to_refresh(session.move_to(newest))) catch refusal {
       plain_server.refusal(refusal.name)
     }

@@ -1,14 +1,11 @@
 // These tests pretend to run out of memory. test/reload_expires_early.py really does.
 import sim
-import ./catalog { Catalog }
-import ./samples { shop }
+import ./samples { loaded, shop }
 import ./snapshots { expiry, Hold, Shelf }
 
 with turns.Line = turns.new_line()
 
-fn loaded_shop() -> Frozen<Catalog> { Frozen.of(catalog.parse(shop)) }
-
-fn new_shelf() -> Shelf { Shelf(loaded_shop(), 8) }
+fn new_shelf() -> Shelf { Shelf(loaded(shop), 8) }
 
 fn stopped(reason: tasks.StopReason) -> tasks.StopReport {
   tasks.StopReport {
@@ -49,7 +46,7 @@ test "a reload expires just the snapshots in its way, however slowly their sessi
   serials: List<Size> = [3, 0, 5, 2, 0]
   (room, expired) = each((4, 0), (3, 1), (2, 2), (1, 3), (0, 3))
   with Snapshots = new_shelf(), FakeMemory = Memory { serials } {
-    for _ in 0..5 { Snapshots.publish(loaded_shop()) }
+    for _ in 0..5 { Snapshots.publish(loaded(shop)) }
 
     (_, has_loaded) = simulate(
       only: [],
@@ -76,7 +73,7 @@ test "a reload expires just the snapshots in its way, however slowly their sessi
 
 test "a reload that's stopped for any other reason expires nothing" with Snapshots = new_shelf() {
   hold = Hold(0)
-  Snapshots.publish(loaded_shop())
+  Snapshots.publish(loaded(shop))
   reason = each(tasks.StopReason.all.filter(other => other is not :memory))
   expect making_room<Bool>(() => fail stopped(reason)) fails settings.Invalid { .. }
   expect not Snapshots.has_expired(hold.serial)
@@ -86,7 +83,7 @@ test "a reload that's stopped for any other reason expires nothing" with Snapsho
 test "a request that waits for a reload is carried out before any snapshot expires"
     with Snapshots = new_shelf() {
   hold = Hold(0)
-  Snapshots.publish(loaded_shop())
+  Snapshots.publish(loaded(shop))
   does_fit = each(false, true)
   (_, had_expired) = simulate(
     only: [],
@@ -99,7 +96,7 @@ test "a request that waits for a reload is carried out before any snapshot expir
           return
         }
 
-        for _ in 0..8 { Snapshots.publish(loaded_shop()) }
+        for _ in 0..8 { Snapshots.publish(loaded(shop)) }
       }),
       () => {
         _ = tasks.sleep(5s)
