@@ -2,7 +2,7 @@
 import ./names { NamedChoice, Names }
 import ./products { Choice }
 import ./refusal { Refusal }
-import ./remembered { Gone, max_gone, Remembered }
+import ./remembered { MissingChoices, max_missing, Remembered }
 
 pub const max_filters = 256
 pub const max_steps_back = 100
@@ -14,16 +14,18 @@ pub type Selection {
   pub readonly filters: List<Choice> = [],      // in the order that they were added
   pub readonly earlier: List<Remembered> = [],  // with the latest last
   pub readonly saved: Map<Text, Remembered> = Map(),
-  pub readonly gone: Gone = Set(),  // what those two lacked at the last move
+  pub readonly missing: MissingChoices = Set(),  // what those two lacked at the last move
 }
-  claim @earlier.size <= max_steps_back and @saved.size <= max_saved and @gone.size <= max_gone
+  claim @earlier.size <= max_steps_back
+    and @saved.size <= max_saved
+    and @missing.size <= max_missing
 
 // Every filter, now or to go back to, is a choice of this snapshot. Those that can't be are kept by
 // name, and are never selected.
 pub spec fn Selection.suits(self, names: Names) -> Bool {
   names.knows_all(@filters)
-    and (every step in @earlier { step.suits(names, @gone) })
-    and every _, saved in @saved { saved.suits(names, @gone) }
+    and (every step in @earlier { step.suits(names, @missing) })
+    and every _, saved in @saved { saved.suits(names, @missing) }
 }
 
 // The filters went to `filters`. If that changed them, the old ones are now the latest to go back
@@ -149,15 +151,15 @@ pub spec fn remembers(after: Selection, to: Names, before: Selection, from: Name
   after.earlier.size == before.earlier.size
     and (every at, step in after.earlier {
       every named: List<NamedChoice> {
-        if before.earlier[at].stands_for(named, from, before.gone) {
-          step.stands_for(named, to, after.gone)
+        if before.earlier[at].stands_for(named, from, before.missing) {
+          step.stands_for(named, to, after.missing)
         }
       }
     })
     and every name: Text {
       after.saved.has(name) == before.saved.has(name) and every named: List<NamedChoice> {
-        if before.saved.has(name) and before.saved[name].stands_for(named, from, before.gone) {
-          after.saved[name].stands_for(named, to, after.gone)
+        if before.saved.has(name) and before.saved[name].stands_for(named, from, before.missing) {
+          after.saved[name].stands_for(named, to, after.missing)
         }
       }
     }
@@ -167,20 +169,21 @@ pub spec fn remembers(after: Selection, to: Names, before: Selection, from: Name
 spec fn Selection.recalls(self, name: NamedChoice, names: Names) -> Bool {
   any named: List<NamedChoice> {
     named.has(name)
-      and ((any step in @earlier { step.stands_for(named, names, @gone) })
-        or any _, saved in @saved { saved.stands_for(named, names, @gone) })
+      and ((any step in @earlier { step.stands_for(named, names, @missing) })
+        or any _, saved in @saved { saved.stands_for(named, names, @missing) })
   }
 }
 
-spec fn Selection.would_lack(self, gone: Gone, from: Names, to: Names) -> Bool {
+spec fn Selection.would_lack(self, missing: MissingChoices, from: Names, to: Names) -> Bool {
   every name: NamedChoice {
-    if gone.has(name) { @recalls(name, from) and not to.has(name) }
+    if missing.has(name) { @recalls(name, from) and not to.has(name) }
   }
 }
 
 // After a move, the steps back and the saved selections would lack over 256 different choices.
+// That's README.md's number and not `max_missing`, so that a slip in the constant fails the proof.
 pub spec fn Selection.is_too_large(self, from: Names, to: Names) -> Bool {
-  any gone: Gone { gone.size > 256 and @would_lack(gone, from, to) }
+  any missing: MissingChoices { missing.size > 256 and @would_lack(missing, from, to) }
 }
 
 // Returns the current filters that were dropped because `to` lacks them. This isn't a step.
@@ -196,38 +199,40 @@ pub fn Selection.move(edit self, from: Names, to: Names) -> List<NamedChoice> fa
     fails Refusal.session_too_large and identical(self, old self) and @is_too_large(from, to)
   }
 
-  // A name takes far more memory than a number, so only a choice that's gone is kept by name.
-  claim if succeeds { (old self).would_lack(@gone, from, to) }
+  // A name takes far more memory than a number, so only a missing choice is kept by name.
+  claim if succeeds { (old self).would_lack(@missing, from, to) }
 
-  var gone = Gone(), earlier = List<Remembered>(), saved = Map<Text, Remembered>()
+  var missing = MissingChoices(), earlier = List<Remembered>(), saved = Map<Text, Remembered>()
   for done, step in @earlier {
-    invariant gone.size <= max_gone and @would_lack(gone, from, to)
+    invariant missing.size <= max_missing and @would_lack(missing, from, to)
     invariant earlier.size == done and every at, moved in earlier {
-      moved.suits(to, gone) and moved.stands_for(@earlier[at].spelled(from, @gone), to, gone)
+      moved.suits(to, missing)
+        and moved.stands_for(@earlier[at].spelled(from, @missing), to, missing)
     }
 
-    earlier.push(Remembered(step.spelled(from, @gone), to, edit gone))
+    earlier.push(Remembered(step.spelled(from, @missing), to, edit missing))
   }
 
   for name, filters in @saved {
-    invariant gone.size <= max_gone and @would_lack(gone, from, to)
+    invariant missing.size <= max_missing and @would_lack(missing, from, to)
     invariant every at, moved in earlier {
-      moved.suits(to, gone) and moved.stands_for(@earlier[at].spelled(from, @gone), to, gone)
+      moved.suits(to, missing)
+        and moved.stands_for(@earlier[at].spelled(from, @missing), to, missing)
     }
 
     invariant saved.size + _rest.size() == @saved.size
     invariant every other: Text {
       saved.has(other) == (@saved.has(other) and not _rest.has(other))
         and if saved.has(other) {
-          saved[other].suits(to, gone)
-            and saved[other].stands_for(@saved[other].spelled(from, @gone), to, gone)
+          saved[other].suits(to, missing)
+            and saved[other].stands_for(@saved[other].spelled(from, @missing), to, missing)
         }
     }
 
-    saved[name] = Remembered(filters.spelled(from, @gone), to, edit gone)
+    saved[name] = Remembered(filters.spelled(from, @missing), to, edit missing)
   }
 
   named = from.name_each(@filters)
-  self = Selection { filters: to.find_each(named), earlier, saved, gone }
+  self = Selection { filters: to.find_each(named), earlier, saved, missing }
   named.filter(name => not to.has(name))
 }

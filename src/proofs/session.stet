@@ -72,7 +72,7 @@ pub fn back_is_exact_after_moves(
 
   for catalog in catalogs {
     invariant session.selection.earlier.last() is some(step)
-      and step.stands_for(shown, session.catalog.names, session.selection.gone)
+      and step.stands_for(shown, session.catalog.names, session.selection.missing)
 
     _ = session.move_to(catalog) catch _ {}
   }
@@ -95,7 +95,7 @@ pub fn restore_is_exact_after_moves(
   session.apply(:save(name)) catch _ { return true }
   for event in later {
     invariant session.selection.saved.get(name) is some(saved)
-      and saved.stands_for(shown, session.catalog.names, session.selection.gone)
+      and saved.stands_for(shown, session.catalog.names, session.selection.missing)
 
     match event {
       :change(:save(other) | :forget(other)) if other == name => return true
