@@ -89,15 +89,13 @@ pub fn parse(source: [u8]) -> Catalog fails json.Error {
   // their orders.
   claim if json.decode_strict<CatalogFile>(source) returns read_file {
     succeeds
-      == (read_file.products.all_distinct(entry => entry.id)
+      == (read_file.has_sound_ids()
         and read_file.has_sound_facets()
         and read_file.has_sound_orders())
   }
 
   file = json.decode_strict<CatalogFile>(source) catch e { fail catalog_file.naming_the_facet(e) }
-  check_ids(file.products)
-  file.check_facets()
-  file.check_orders()
+  file.check()
 
   var names = Names(file.all_facets(), catalog_file.band_names(file.price_bands))
   name_listed_choices(file, edit names)
@@ -125,22 +123,6 @@ pub fn parse(source: [u8]) -> Catalog fails json.Error {
     memory_needs: needs,
     file: proof_only(file),
     in_file_order: proof_only(in_file_order),
-  }
-}
-
-// A product that was listed twice would be counted twice.
-fn check_ids(entries: [ProductEntry]) {
-  claim succeeds == entries.all_distinct(entry => entry.id)
-
-  var seen = Set<Text>()
-  for at, entry in entries {
-    invariant every id: Text {
-      seen.has(id) == any done in entries[..at] { done.id == id }
-    }
-
-    if not seen.add(entry.id) {
-      fail catalog_file.fault("products[{at}].id", "is the id of an earlier product")
-    }
   }
 }
 
@@ -324,15 +306,16 @@ fn choices_in(facet: Facet, values: Values, edit names: Names) -> List<Choice> {
     }
   }
 
-  match values {
-    :one(label) => [names.add(facet, label)]
-    :many(labels) => {
-      var choices = List<Choice>()
-      for label in labels { choices.push_unique(names.add(facet, label)) }
-
-      choices
+  var choices = List<Choice>()
+  for at in 0..values.count() {
+    invariant every done in 0..at {
+      any choice in choices { names.calls(choice, values.label_at(done)) }
     }
+
+    choices.push_unique(names.add(facet, values.label_at(at)))
   }
+
+  choices
 }
 
 spec fn are_inherited(kept: [Choice], common: [Choice], own: Attributes, names: Names) -> Bool {

@@ -1,9 +1,9 @@
-// The catalog as the operator writes it. README.md has an example.
+// The catalog as the operator writes it, and every check on that. README.md has an example.
 part proofs/catalog_file
 
 import json { Json }
 import ./names { NamedChoice, NamedFacet }
-import ./products { Cents, max_own_facets }
+import ./products { Cents, max_own_facets, usual_facet_count }
 
 pub const max_label_size = 500
 const max_values = 50
@@ -19,6 +19,23 @@ pub type Labels = List<Label>
 
 pub type Values = one(Label) | many(Labels)
 pub Values is Json { tag = :untagged }
+
+// These two let a caller go through the labels without making a list of a single one.
+pub fn Values.count(self) -> Size {
+  match self {
+    :one(_) => 1
+    :many(labels) => labels.size
+  }
+}
+
+pub fn Values.label_at(self, at: Int) -> read Label {
+  proved require 0 <= at < @count()
+
+  match self {
+    :one(label) => label
+    :many(labels) => labels[at]
+  }
+}
 
 // The values in some of the shop's own facets, by the facet's name.
 pub type Attributes = Map<Text, Values>
@@ -112,14 +129,31 @@ pub fn CatalogFile.values_in(self, facet: Str) -> Set<Text> {
 }
 
 fn add_values(edit values: Set<Text>, attributes: Attributes, facet: Str) {
-  entry = attributes.get(facet) else return
-  match entry {
-    :one(label) => _ = values.add(label)
-    :many(labels) => for label in labels { _ = values.add(label) }
-  }
+  given = attributes.get(facet) else return
+  for at in 0..given.count() { _ = values.add(given.label_at(at)) }
 }
 
 // ## Rules between the file's parts
+
+// Fails with the first fault that decoding can't see.
+pub fn CatalogFile.check(self) fails json.Error {
+  claim succeeds == (@has_sound_ids() and @has_sound_facets() and @has_sound_orders())
+
+  @check_ids()
+  @check_facets()
+  @check_orders()
+}
+
+// A product that was listed twice would be counted twice.
+pub spec fn CatalogFile.has_sound_ids(self) -> Bool { @products.all_distinct(entry => entry.id) }
+
+fn CatalogFile.check_ids(self) fails json.Error {
+  claim succeeds == @has_sound_ids()
+
+  if first_repeat(@products, entry => entry.id) is some(at) {
+    fail fault("products[{at}].id", "is the id of an earlier product")
+  }
+}
 
 pub spec fn are_declared(attributes: Attributes, facets: [NamedFacet]) -> Bool {
   every name, _ in attributes {
@@ -138,14 +172,11 @@ pub spec fn CatalogFile.has_sound_facets(self) -> Bool {
     and every product in @products { product.uses_only(@facets) }
 }
 
-pub fn CatalogFile.check_facets(self) fails json.Error {
+fn CatalogFile.check_facets(self) fails json.Error {
   claim succeeds == @has_sound_facets()
 
-  all = @all_facets()
-  for at, facet in all {
-    if all[..at].any(earlier => earlier.name == facet.name) {
-      fail fault("facets[{at - 4}].name", "is the name of another facet")
-    }
+  if first_repeat(@all_facets(), facet => facet.name) is some(at) {
+    fail fault("facets[{at - usual_facet_count}].name", "is the name of another facet")
   }
 
   for at, product in @products {
@@ -181,7 +212,7 @@ pub spec fn CatalogFile.has_sound_orders(self) -> Bool {
   }
 }
 
-pub fn CatalogFile.check_orders(self) fails json.Error {
+fn CatalogFile.check_orders(self) fails json.Error {
   claim succeeds == @has_sound_orders()
 
   all = @all_facets()
@@ -194,37 +225,38 @@ pub fn CatalogFile.check_orders(self) fails json.Error {
       fail fault("choice_order", "names {name}, which isn't a facet")
     }
 
-    if first_repeat(listed) is some(at) {
+    if first_repeat(listed, value => value) is some(at) {
       fail fault("choice_order.{name}[{at}]", "repeats an earlier value")
     }
   }
 }
 
-fn first_repeat(values: [Label]) -> Int? {
-  claim (result is none) == values.all_distinct(value => value)
+// Returns the position of the first item that has the same key as an earlier one.
+fn first_repeat<T>(items: [T], key: fn(T) -> Str) -> Size? {
+  claim (result is none) == items.all_distinct(item => key(item))
 
   var seen = Set<Text>()
-  for at, value in values {
+  for at, item in items {
     invariant every text: Text {
-      seen.has(text) == any done in values[..at] { done == text }
+      seen.has(text) == any done in items[..at] { key(done) == text }
     }
 
-    if not seen.add(value) { return at }
+    if not seen.add(key(item)) { return at }
   }
 
   none
 }
 
-pub fn fault(path: LogLine, reason: LogLine) -> json.Error {
+fn fault(path: LogLine, reason: LogLine) -> json.Error {
   json.Error { path: path.unquoted(), reason }.with_logged_path(path)
 }
 
 // A log leaves out a name that's the key of a Map. Here that's a facet's, without which the
 // operator couldn't tell where the fault is.
-pub fn naming_the_facet(take fault: json.Error) -> json.Error {
-  path = fault.logged_path()
-  if not path.contains("attributes.*") and not path.starts_with("choice_order.*") { return fault }
-  fault.with_logged_path("{fault.path}")
+pub fn naming_the_facet(take error: json.Error) -> json.Error {
+  path = error.logged_path()
+  if not path.contains("attributes.*") and not path.starts_with("choice_order.*") { return error }
+  error.with_logged_path("{error.path}")
 }
 
 // ## Price bands

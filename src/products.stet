@@ -2,8 +2,9 @@
 // their names.
 import json { Json }
 
+pub const usual_facet_count = 4  // category, color, size and price
 pub const max_own_facets = 32
-pub const max_facets = 4 + max_own_facets
+pub const max_facets = usual_facet_count + max_own_facets
 
 // Whether a variant needs one of the values that are selected in a facet, or all of them.
 pub type Match = any | all
