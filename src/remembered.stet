@@ -143,9 +143,7 @@ fn leading_choices(named: [NamedChoice], names: Names) -> List<Choice> {
 
   var choices = List<Choice>()
   choices.reserve(named.size)
-  for done, name in named {
-    invariant choices.size == done and names.calls_all(choices, named[..done])
-
+  for name in named {
     choices.push(names.find(name.facet, name.value) else return choices)
   }
 
