@@ -307,6 +307,7 @@ fn choices_in(facet: Facet, values: Values, edit names: Names) -> List<Choice> {
   }
 
   var choices = List<Choice>()
+  choices.reserve(values.count())
   for at in 0..values.count() {
     invariant every done in 0..at {
       any choice in choices { names.calls(choice, values.label_at(done)) }
