@@ -17,7 +17,7 @@ def catalog_of_size(product_count):
 
 
 def patterned_catalog():
-    """Has 100,000 products of five variants each. README.md's advice on memory is for this one."""
+    """Has 100,000 products of five variants each. README.md's 225M is for this one."""
     return json.dumps({"price_bands": [5000], "products": [
         {"id": f"p{n}", "name": f"Item {n}", "category": f"cat {n % 300}", "variants": [
             {"sku": f"p{n}-{j}", "color": f"color {(5 * n + j) % 2000}", "size": f"s{j}",
