@@ -41,8 +41,8 @@ pub proof fn repeating_a_filter_changes_nothing(all: [Product], filters: [Choice
   }
 }
 
-// Rule 2, as a shopper meets it. Selecting waterproof and hooded in an `all` facet finds a product
-// exactly when one of its variants has both, and passes the other filters.
+// Rule 2 of NOTES.md, as a shopper meets it. Selecting waterproof and hooded in an `all` facet
+// finds a product exactly when one of its variants has both, and passes the other filters.
 pub proof fn one_variant_has_both(product: Product, others: [Choice], a: Choice, b: Choice) {
   require a.facet == b.facet, a.facet.match() is :all
   claim matches(product, others + [a, b]) == any variant in product.variants {

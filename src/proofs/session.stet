@@ -19,7 +19,7 @@ proof fn ranks_break_ties(hits: [Hit], all: [Product], filters: [Choice], order:
   prove every at in 0..hits.size { all.has(listed[at]) }
 }
 
-// ## Rule 6, as a client meets it
+// ## Rule 5 of NOTES.md, as a client meets it
 // The server doesn't call these. Each returns whether the rule held, and is proved to return true.
 
 pub fn back_undoes_any_change(take session: Session, change: Change) -> Bool {
@@ -53,7 +53,7 @@ pub fn restore_gives_what_was_saved(
   session.selection.filters == filters
 }
 
-// ## Rule 6, when the session moves in between
+// ## Rule 5 of NOTES.md, when the session moves in between
 // Going back may be refused, but only while a choice is missing. It never gives other filters.
 
 pub type Event = change(Change) | move(Frozen<Catalog>)
